@@ -1,0 +1,49 @@
+// Pieces of land, and what holds them together.
+import ./hex { Hex, Side, touch }
+
+// Every tile after the first touches an earlier one, so one can walk from the first to any other.
+pub spec fn is_one_piece(tiles: [Hex]) -> Bool {
+  every later in 1..tiles.size {
+    any earlier in 0..later { touch(tiles[earlier], tiles[later]) }
+  }
+}
+
+// The piece has all of the land that lies beside this tile.
+pub spec fn has_all_beside(piece: [Hex], tile: Hex, land: [Hex]) -> Bool {
+  every other in land {
+    if touch(tile, other) { piece.has(other) }
+  }
+}
+
+// All the land that one can walk to from `start`, nearest first.
+pub fn piece_around(start: Hex, land: [Hex]) -> List<Hex> {
+  claim result.first() == start
+  claim every tile in result { tile == start or land.has(tile) }
+  claim is_one_piece(result)
+  claim every tile in result { has_all_beside(result, tile, land) }
+
+  var piece: List<Hex> = [start], visited = 0
+  while visited < piece.size {
+    invariant is_one_piece(piece)
+    invariant every i in 0..visited { has_all_beside(piece, piece[i], land) }
+
+    tile = piece[visited]
+    for at, other in land {
+      invariant is_one_piece(piece)
+      invariant visited < piece.size and piece[visited] == tile
+      invariant every i in 0..visited { has_all_beside(piece, piece[i], land) }
+      invariant has_all_beside(piece, tile, land[..at])
+
+      if touch(tile, other) and not piece.has(other) { piece.push(other) }
+    }
+
+    visited += 1
+  }
+
+  piece
+}
+
+// Whether the tile has open sky on any side.
+pub fn is_coast(tile: Hex, land: [Hex]) -> Bool {
+  Side.all.any(side => not land.has(tile.across(side)))
+}

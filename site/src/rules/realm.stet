@@ -1,0 +1,96 @@
+// One family's realm, and what may be shaved from it.
+import ./chart { Chart, Landmark }
+import ./hex { Hex }
+import ./land { has_all_beside, is_coast, is_one_piece, piece_around }
+
+pub type Realm {
+  pub readonly chart: Chart,
+  pub readonly land: List<Hex>,  // What's left of the chart's land.
+  pub readonly cuts: List<Hex>,  // The tiles that were shaved, but not those that fell with them.
+}
+  // No landmark is ever removed, or detached from the rest of the realm.
+  claim every landmark in @chart.landmarks { @land.has(landmark.tile) }
+  claim is_one_piece(@land)
+  // Every tile that has gone counts against the allowance, however it went.
+  claim @chart.land.count(tile => not @land.has(tile)) <= @chart.allowance
+  claim every tile in @land { @chart.land.has(tile) }
+
+// Why a family won't have a tile shaved.
+pub type Refusal =
+  | no_land
+  | removes(Landmark)
+  | inland
+  | detaches(Landmark)
+  | too_costly(cost: Int, left: Int)
+
+pub fn Realm.new(take chart: Chart) -> Realm {
+  claim result.chart == old chart and result.land == result.chart.land
+
+  Realm { land: copy chart.land, cuts: [], chart }
+}
+
+// The tiles that have been shaved or have fallen.
+pub fn Realm.lost(self) -> List<Hex> { @chart.land.filter(tile => not @land.has(tile)) }
+
+pub fn Realm.allowance_left(self) -> Int {
+  claim result == @chart.allowance - @chart.land.count(tile => not @land.has(tile))
+
+  @chart.allowance - @lost().size
+}
+
+// Shaves one tile from the coast. Any plain land that hung from it falls too, and is counted.
+pub fn Realm.shave(edit self, tile: Hex) fails Refusal {
+  claim @chart == old @chart
+  claim if fails { identical(self, old self) } else { not @land.has(tile) }
+  claim every kept in @land { (old @land).has(kept) }
+
+  // No other tile goes, unless it no longer touches anything that's left.
+  spec others = (old @land).filter(other => other != tile)
+  claim if succeeds {
+    every kept in @land { has_all_beside(@land, kept, others) }
+  }
+
+  if not @land.has(tile) { fail Refusal.no_land }
+  if @chart.landmark_on(tile) is some(landmark) { fail Refusal.removes(landmark) }
+  if not is_coast(tile, @land) { fail Refusal.inland }
+
+  rest = piece_around(@chart.seat(), @land.filter(other => other != tile))
+  if @chart.landmarks.first_where(landmark => not rest.has(landmark.tile)) is some(landmark) {
+    fail Refusal.detaches(landmark)
+  }
+
+  if @chart.land.count(charted => not rest.has(charted)) > @chart.allowance {
+    fail Refusal.too_costly(cost: @land.size - rest.size, left: @allowance_left())
+  }
+
+  @land = rest
+  @cuts.push(tile)
+}
+
+// A realm with as many of these cuts as its family allows, leaving out any that would take the
+// tile `sparing`. One cut can open the way to another, so their order doesn't matter.
+pub fn Realm.with_cuts(chart: Chart, cuts: [Hex], sparing: Hex? = none) -> Realm {
+  claim result.chart == chart
+  claim if sparing is some(tile) and chart.land.has(tile) { result.land.has(tile) }
+
+  var realm = Realm(copy chart)
+  loop {
+    made = realm.cuts.size
+    for cut in cuts {
+      var shaved = copy realm
+      shaved.shave(cut) catch _ { continue }
+      if sparing is some(tile) and not shaved.land.has(tile) { continue }
+      realm = shaved
+    }
+
+    if realm.cuts.size == made { return realm }
+  }
+}
+
+// Puts a tile back, and takes back any cut that depended on its being gone.
+pub fn Realm.restore(edit self, tile: Hex) {
+  claim @chart == old @chart
+  claim if @chart.land.has(tile) { @land.has(tile) }
+
+  self = Realm.with_cuts(@chart, @cuts, sparing: tile)
+}
