@@ -69,7 +69,7 @@ pub fn line_from(first: Edge, edges: [Edge]) -> List<Edge> {
 
 // The longest line that can be made from these edges.
 pub fn longest_line(edges: [Edge]) -> List<Edge> {
-  claim is_line_along(result, edges)
+  claim is_line_along(result, edges) and result.is_empty() == edges.is_empty()
   claim if never_forks(edges) {
     every other: List<Edge> {
       if is_line_along(other, edges) { other.size <= result.size }
@@ -78,7 +78,7 @@ pub fn longest_line(edges: [Edge]) -> List<Edge> {
 
   var longest = List<Edge>()
   for at, first in edges {
-    invariant is_line_along(longest, edges)
+    invariant is_line_along(longest, edges) and longest.is_empty() == (at == 0)
     invariant every start in edges[..at] { is_at_most(longest.size, start, edges) }
 
     line = line_from(first, edges)

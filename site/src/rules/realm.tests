@@ -1,6 +1,5 @@
 import ./hex { touch }
-
-fn at(q: Int, r: Int) -> Hex { Hex { q, r } }
+import ./samples { at, realm_of }
 
 // The orchard hangs from (3, 1), and (0, 4) hangs from (0, 3). Only (1, 1) is inland.
 fn sample(allowance: Size) -> Realm {
@@ -11,7 +10,7 @@ fn sample(allowance: Size) -> Realm {
      . o . . .
     . . o . . .
     """
-  Realm(Chart.drawn(drawing, allowance) else panic("the drawing is wrong"))
+  realm_of(drawing, allowance)
 }
 
 test "a tile of coast is shaved for one unit" {
@@ -30,7 +29,7 @@ test "a landmark can't be shaved or cut adrift" {
 }
 
 test "the seat can't be cut adrift either" {
-  var realm = Realm(Chart.drawn("T o o o A", 9) else panic("the drawing is wrong"))
+  var realm = realm_of("T o o o A", 9)
   expect realm.shave(at(1, 0)) fails :detaches(_)
 }
 

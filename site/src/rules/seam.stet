@@ -24,6 +24,10 @@ pub spec fn is_longest_stretch(edges: [Edge], home: [Hex], visitor: [Hex]) -> Bo
   }
 }
 
+pub spec fn are_touching(home: [Hex], visitor: [Hex]) -> Bool {
+  any edge: Edge { is_contact(edge, home, visitor) }
+}
+
 pub fn contacts(home: [Hex], visitor: [Hex]) -> List<Edge> {
   claim every edge in result { is_contact(edge, home, visitor) }
   claim every edge: Edge {
@@ -56,6 +60,7 @@ pub fn contacts(home: [Hex], visitor: [Hex]) -> List<Edge> {
 
 pub fn longest_stretch(home: [Hex], visitor: [Hex]) -> List<Edge> {
   claim if are_apart(home, visitor) { is_longest_stretch(result, home, visitor) }
+  claim result.is_empty() == not are_touching(home, visitor)
 
   edges = contacts(home, visitor)
   prove if are_apart(home, visitor) { never_forks(edges) }

@@ -1,0 +1,72 @@
+// Two realms as the player has arranged them. They may overlap until they dock.
+import ./hex { Hex, Pose }
+import ./realm { Realm, Refusal }
+
+// The home realm stays where it is, and the visitor flies round it.
+pub type Family = home | visitor
+
+pub data Courtship { home: Realm, visitor: Realm, pose: Pose }
+
+pub fn Courtship.realm(self, family: Family) -> edit Realm {
+  if family == :home { @home } else { @visitor }
+}
+
+pub fn Courtship.pose_of(self, family: Family) -> Pose {
+  if family == :home { Pose {} } else { @pose }
+}
+
+// Where the visitor's land lies in the sky.
+pub fn Courtship.visiting_land(self) -> List<Hex> { @visitor.land.map(tile => @pose.place(tile)) }
+
+// The places where both realms have land.
+pub fn Courtship.overlaps(self) -> List<Hex> {
+  @visiting_land().filter(place => @home.land.has(place))
+}
+
+// The places where this family has given up land.
+pub fn Courtship.scars(self, family: Family) -> List<Hex> {
+  @realm(family).lost().map(tile => @pose_of(family).place(tile))
+}
+
+pub data Objection { family: Family, refusal: Refusal }
+
+// What came of working on one place.
+pub data Outcome {
+  restored: Family? = none,
+  shaved: Family? = none,
+  cost: Int = 0,
+  objections: List<Objection> = [],
+}
+
+// Shaves the tile at a place, or restores it if it's gone. Where the realms overlap, each call
+// passes the loss along: to the home family, then to the visitor, and then to neither.
+pub fn Courtship.trim_at(edit self, place: Hex) -> Outcome {
+  claim @pose == old @pose
+  claim @home.chart == old @home.chart and @visitor.chart == old @visitor.chart
+
+  var outcome = Outcome { restored: Family.all.first_where(family => @scars(family).has(place)) }
+  if outcome.restored is some(family) {
+    @realm(family).restore(@pose_of(family).tile_at(place))
+    if family == :visitor { return outcome }
+  }
+
+  for family in Family.all {
+    tile = @pose_of(family).tile_at(place)
+    edit realm = @realm(family)
+    if outcome.restored == family or not realm.land.has(tile) { continue }
+
+    had = realm.land.size
+    realm.shave(tile) catch refusal {
+      outcome.objections.push(Objection { family, refusal })
+      continue
+    }
+
+    return Outcome { ..outcome, shaved: family, cost: had - realm.land.size }
+  }
+
+  outcome
+}
+
+pub fn Courtship.restore_all(edit self) {
+  for family in Family.all { @realm(family) = Realm(@realm(family).chart) }
+}

@@ -1,0 +1,31 @@
+// Two realms that have been joined. Only a Docking can be danced on, scored or remembered.
+import ./courtship { Courtship }
+import ./edge { Edge }
+import ./seam { are_apart, are_touching, is_longest_stretch, longest_stretch }
+
+pub type Docking { pub readonly courtship: Courtship, pub readonly seam: List<Edge> }
+  // The realms never overlap when they're docked.
+  claim are_apart(@courtship.home.land, @courtship.visiting_land())
+  // The seam is one continuous stretch of contact, and there's none longer.
+  claim is_longest_stretch(@seam, @courtship.home.land, @courtship.visiting_land())
+  claim not @seam.is_empty()
+
+// Why two realms can't dock.
+pub type Obstacle = overlapping(tiles: Int) | apart
+
+pub fn Docking.of(courtship: Courtship) -> Docking fails Obstacle {
+  claim if succeeds { result.courtship == courtship }
+  claim succeeds
+    == (are_apart(courtship.home.land, courtship.visiting_land()) and any edge: Edge {
+      seam.is_contact(edge, courtship.home.land, courtship.visiting_land())
+    })
+
+  overlaps = courtship.overlaps()
+  if not overlaps.is_empty() { fail Obstacle.overlapping(overlaps.size) }
+  stretch = longest_stretch(courtship.home.land, courtship.visiting_land())
+  if stretch.is_empty() { fail Obstacle.apart }
+  Docking { courtship, seam: stretch }
+}
+
+// The score. The guests take one step for each side of a tile along the seam.
+pub fn Docking.steps(self) -> Size { @seam.size }
