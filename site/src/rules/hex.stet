@@ -73,3 +73,9 @@ pub proof fn poses_keep_shapes(pose: Pose, a: Hex, b: Hex) {
   claim pose.tile_at(pose.place(a)) == a
   claim touch(pose.place(a), pose.place(b)) == touch(a, b)
 }
+
+// How many sides one has to cross to get from this tile to the other.
+pub fn Hex.distance_to(self, other: Hex) -> Int {
+  step = other.minus(self)
+  (step.q.abs() + step.r.abs() + (step.q + step.r).abs()) / 2
+}

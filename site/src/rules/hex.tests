@@ -19,3 +19,8 @@ test "a pose turns first, and then slides" {
   expect pose.place(Hex { q: 2, r: 0 }) == Hex { q: 10, r: 22 }
   expect pose.tile_at(Hex { q: 10, r: 22 }) == Hex { q: 2, r: 0 }
 }
+
+test "distance counts the sides that are crossed" {
+  expect Hex { q: 1, r: 1 }.distance_to(Hex { q: 3, r: -1 }) == 2
+  expect Hex { q: 1, r: 1 }.distance_to(Hex { q: 3, r: 3 }) == 4
+}

@@ -1,4 +1,5 @@
 // Pieces of land, and what holds them together.
+import ./edge { Edge, line_from }
 import ./hex { Hex, Side, touch }
 
 // Every tile after the first touches an earlier one, so one can walk from the first to any other.
@@ -47,3 +48,20 @@ pub fn piece_around(start: Hex, land: [Hex]) -> List<Hex> {
 pub fn is_coast(tile: Hex, land: [Hex]) -> Bool {
   Side.all.any(side => not land.has(tile.across(side)))
 }
+
+// The edges where the land meets the sky, in order, going clockwise from its northern tip.
+pub fn coastline(land: [Hex]) -> List<Edge> {
+  sides = land.flat_map(tile => Side.all.map(side => Edge { tile, side }))
+  coast = sides.filter(edge => not land.has(edge.beyond()))
+  line_from(coast.min_by(edge => edge.start().r) else return [], coast)
+}
+
+// The place that's nearest to the land's center of mass.
+pub fn middle(land: [Hex]) -> Hex {
+  require not land.is_empty()
+
+  total = Hex { q: land.sum(tile => tile.q), r: land.sum(tile => tile.r) }
+  Hex { q: rounded(total.q, land.size), r: rounded(total.r, land.size) }
+}
+
+fn rounded(total: Int, count: Int) -> Int { (2 * total + count).floor_div(2 * count) }
