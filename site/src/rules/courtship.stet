@@ -1,5 +1,6 @@
 // Two realms as the player has arranged them. They may overlap until they dock.
 import ./hex { Hex, Pose }
+import ./land { middle }
 import ./realm { Realm, Refusal }
 
 // The home realm stays where it is, and the visitor flies round it.
@@ -26,6 +27,25 @@ pub fn Courtship.overlaps(self) -> List<Hex> {
 // The places where this family has given up land.
 pub fn Courtship.scars(self, family: Family) -> List<Hex> {
   @realm(family).lost().map(tile => @pose_of(family).place(tile))
+}
+
+// The fewest sides to cross from one realm to the other. It's 1 if they touch, and 0 if they
+// overlap.
+pub fn Courtship.gap(self) -> Int {
+  distances = @visiting_land().flat_map(a => @home.land.map(b => a.distance_to(b)))
+  distances.min() else panic("every realm has land")
+}
+
+// The place that the visitor turns about. Shaving doesn't move it.
+pub fn Courtship.pivot(self) -> Hex { @pose.place(middle(@visitor.chart.land)) }
+
+pub fn Courtship.slide_by(edit self, step: Hex) { @pose.at = @pose.at.plus(step) }
+
+// Turns the visitor clockwise, or the other way if `sixths` is negative.
+pub fn Courtship.turn_by(edit self, sixths: Int) {
+  pivot = @pivot()
+  @pose.turn = (@pose.turn + sixths).floor_mod(6)
+  @slide_by(pivot.minus(@pivot()))
 }
 
 pub data Objection { family: Family, refusal: Refusal }

@@ -54,3 +54,12 @@ test "the open sky can't be trimmed" {
   var courtship = two_bars(at(0, 5))
   expect courtship.trim_at(at(7, 7)) == Outcome {}
 }
+
+test "the visitor turns about its middle, and six turns bring it back" {
+  var courtship = two_bars(at(0, 5))
+  courtship.turn_by(1)
+  expect courtship.visiting_land() == [at(2, 3), at(2, 4), at(2, 5), at(2, 6)]
+  expect courtship.gap() == 3
+  courtship.turn_by(-7)
+  expect courtship == two_bars(at(0, 5))
+}
