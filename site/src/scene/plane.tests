@@ -1,0 +1,16 @@
+import ../rules/edge { Edge }
+
+test "every point near a tile's center is in that tile" (q: i8, r: i8, degrees: u16) {
+  tile = Hex { q, r }
+  expect tile_under(center_of(tile) + Point { x: 17.0 }.rotated(F64(degrees))) == tile
+}
+
+test "a turn of the grid is sixty degrees of the picture" {
+  tile = Hex { q: 3, r: -1 }
+  expect (center_of(tile.turned(1)) - center_of(tile).rotated(60.0)).length() < 0.001
+}
+
+test "an eastern edge runs down the right of its tile" {
+  edge = Edge { tile: Hex {}, side: :east }
+  expect point_of(edge.start()).svg() == "17.3 -10.0" and point_of(edge.end()).svg() == "17.3 10.0"
+}
