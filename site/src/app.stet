@@ -1,10 +1,11 @@
 // Docking the Wedding Islands: fit two floating realms together, along the longest coast you can.
+import ./commands { hear_key }
 import ./game
 import ./rules/wedding { couple }
 import ./stage { Stage }
 
 view Page() {
-  <main class="light">
+  <main class="light" on.keydown={hear_key(event)}>
     <header>
       <h1>"Docking the Wedding Islands"</h1>
       <p>"Wedding {game.wedding.number}"</p>

@@ -1,6 +1,59 @@
 // The wedding that's open, and how the player has arranged it.
+import extra/undo
+import ./rules/courtship { Courtship }
 import ./rules/hex { Hex }
+import ./rules/land { middle }
 import ./rules/wedding { Wedding }
 
+// How many tiles from the home realm's middle the visitor's may be, so that it can't get lost.
+const tether = 24
+
 pub var wedding = Wedding(1)
-pub var courtship = @wedding.opening(Hex { q: 1 })
+pub var courtship = opening(@wedding)
+var history = undo.History<Courtship>.new()
+
+// While the visitor is being dragged, this is how things stood when it was picked up.
+var before_drag: Courtship? = none
+
+pub live is_dragging = @before_drag is not none
+pub live can_undo = @history.can_undo()
+
+// The visitor waits to the east, or to the south on a tall screen.
+fn opening(wedding: Wedding) -> Courtship {
+  (width, height) = Window.size()
+  wedding.opening(if height > width { Hex { q: -1, r: 2 } } else { Hex { q: 1 } })
+}
+
+// Each change is one step to undo, except that a whole drag is one.
+fn arrange(take next: Courtship) {
+  if next == @courtship { return }
+  if not @is_dragging { @history.record(@courtship) }
+  @courtship = next
+}
+
+pub fn slide(step: Hex) {
+  var next = @courtship
+  next.slide_by(step)
+  if next.pivot().distance_to(middle(next.home.chart.land)) <= tether { arrange(next) }
+}
+
+pub fn turn(sixths: Int) {
+  var next = @courtship
+  next.turn_by(sixths)
+  arrange(next)
+}
+
+pub fn pick_up() {
+  if not @is_dragging { @before_drag = @courtship }
+}
+
+pub fn put_down() {
+  before = @before_drag.take() else return
+  if before != @courtship { @history.record(before) }
+}
+
+pub fn cancel_drag() { @courtship = @before_drag.take() else return }
+
+pub fn take_back() {
+  if @is_dragging { cancel_drag() } else { @history.undo(edit @courtship) }
+}

@@ -1,2 +1,26 @@
-.stage { position: relative; overflow: hidden; min-height: 0; }
-.realms { position: absolute; inset: 0; width: 100%; height: 100%; }
+.stage {
+  position: relative;
+  display: grid;
+  grid-template: minmax(0, 1fr) auto / minmax(0, 1fr);
+  overflow: hidden;
+  user-select: none;
+}
+
+/* The drawing runs on under whatever is above and below it. */
+.realms { position: relative; width: 100%; height: 100%; overflow: visible; touch-action: none; cursor: grab; }
+.realms.dragging { cursor: grabbing; }
+
+.helm {
+  position: relative;
+  display: flex;
+  gap: 0.25rem;
+  justify-self: center;
+  margin-bottom: 1rem;
+  padding: 0.3rem;
+  border-radius: 2rem;
+  background: var(--paper);
+  box-shadow: 0 4px 18px #3d2f4533;
+}
+
+.helm button { min-height: 2.6rem; border: 0; border-radius: 2rem; background: none; box-shadow: none; }
+.helm button:hover:enabled { background: #f6e7d6; }

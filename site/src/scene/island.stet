@@ -18,6 +18,13 @@ pub fn Stance.transform(self, pivot: Point) -> Text {
   "translate({@at.svg()}) rotate({@degrees.to_fixed(1)}) translate({(Point {} - pivot).svg()})"
 }
 
+// Goes part of the way to another stance, turning the shorter way round.
+pub fn Stance.toward(self, goal: Stance, share: F64) -> Stance {
+  swing = (goal.degrees - @degrees + 180.0).floor_mod(360.0) - 180.0
+  if (goal.at - @at).length() + swing.abs() < 0.2 { return goal }
+  Stance { at: @at.toward(goal.at, share), degrees: @degrees + swing * share }
+}
+
 // A spike of rock that hangs under a tile. Those further inland are longer.
 data Crag { top: Point, depth: Int, length: F64, lean: F64 }
 

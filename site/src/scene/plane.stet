@@ -53,3 +53,29 @@ pub fn Frame.around(points: [Point], margin: F64) -> Frame {
 pub fn Frame.size(self) -> Point { @high - @low }
 
 pub fn Frame.view_box(self) -> Text { "{@low.svg()} {@size().svg()}" }
+
+fn Frame.center(self) -> Point { @low.toward(@high, 0.5) }
+
+pub fn Frame.grown(self, scale: F64) -> Frame {
+  Frame { low: @center().toward(@low, scale), high: @center().toward(@high, scale) }
+}
+
+pub fn Frame.holds(self, other: Frame) -> Bool {
+  @low.x <= other.low.x
+    and @low.y <= other.low.y
+    and other.high.x <= @high.x
+    and other.high.y <= @high.y
+}
+
+// Goes part of the way to another frame, or all of it if what's left is too little to see.
+pub fn Frame.toward(self, goal: Frame, share: F64) -> Frame {
+  if (goal.low - @low).length() + (goal.high - @high).length() < 0.5 { return goal }
+  Frame { low: @low.toward(goal.low, share), high: @high.toward(goal.high, share) }
+}
+
+// The point under a pixel, when the frame is shown whole in the middle of a box of pixels.
+pub fn Frame.point_at(self, pixel: Point, box: Point) -> Point {
+  @center() + (pixel - box / 2.0) * @units_per_pixel(box)
+}
+
+pub fn Frame.units_per_pixel(self, box: Point) -> F64 { max(@size().x / box.x, @size().y / box.y) }

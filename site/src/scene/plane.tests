@@ -14,3 +14,9 @@ test "an eastern edge runs down the right of its tile" {
   edge = Edge { tile: Hex {}, side: :east }
   expect point_of(edge.start()).svg() == "17.3 -10.0" and point_of(edge.end()).svg() == "17.3 10.0"
 }
+
+test "a frame is centered in a box of another shape" {
+  frame = Frame { low: Point { x: 100.0 }, high: Point { x: 200.0, y: 50.0 } }
+  expect frame.point_at(Point { y: 150.0 }, Point { x: 200.0, y: 400.0 }) == frame.low
+  expect frame.point_at(Point { x: 300.0, y: 100.0 }, Point { x: 400.0, y: 100.0 }) == frame.high
+}

@@ -1,0 +1,49 @@
+// What the mouse, a pen or a finger does in the sky.
+import extra/gestures
+import ./camera
+import ./game
+import ./scene/plane { Point, center_of, tile_under }
+
+var pointers = gestures.Pointers.new()
+
+// The visitor moves by whole tiles. This is how far the drag has gone beyond the last of them.
+var slack = Point {}
+
+fn box_of(event: PointerEvent) -> Point { Point { x: event.width, y: event.height } }
+
+pub fn press(event: PointerEvent) {
+  if event.button != 0 { return }
+  @pointers.press(event)
+  @slack = Point {}
+  game.pick_up()
+}
+
+// A drag steers the visitor from anywhere, so that a finger needn't hide the coast.
+pub fn move(event: PointerEvent) {
+  motion = @pointers.move(event) else return
+  if not game.is_dragging { return }
+
+  @slack += Point { x: motion.dx, y: motion.dy } * camera.frame.units_per_pixel(box_of(event))
+  step = tile_under(@slack)
+  @slack -= center_of(step)
+  game.slide(step)
+}
+
+pub fn lift(event: PointerEvent) {
+  @pointers.lift(event)
+  if @pointers.count() == 0 { game.put_down() }
+}
+
+pub fn cancel(event: PointerEvent) {
+  @pointers.cancel(event)
+  game.cancel_drag()
+}
+
+// A trackpad sends a stream of small events, so each turn is followed by a rest.
+pub action roll(distance: F64) {
+  skip if running
+
+  if distance.abs() < 4.0 { return }
+  game.turn(if distance > 0.0 { 1 } else { -1 })
+  await sleep(220ms)
+}

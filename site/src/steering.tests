@@ -1,0 +1,71 @@
+import test_tabs { css, open_tab }
+import ./player { point_at, press_keys, visitor_stance }
+
+with test_tabs
+
+test "the arrow keys slide the visitor, and north and south keep to one column" {
+  tab = open_tab("/")
+  expect visitor_stance(tab) == (8, 3, 120.0)
+  press_keys(tab, "left left right")
+  expect visitor_stance(tab) == (7, 3, 120.0)
+  press_keys(tab, "up up")
+  expect visitor_stance(tab) == (8, 1, 120.0)
+  press_keys(tab, "down up down down down down")
+  expect visitor_stance(tab) == (6, 5, 120.0)
+}
+
+test "the buttons and the keys turn the visitor in place" {
+  tab = open_tab("/")
+  tab.click("Turn right")
+  expect visitor_stance(tab) == (8, 3, 180.0)
+  tab.click("Turn left")
+  press_keys(tab, "q q q q e")
+  expect visitor_stance(tab) == (8, 3, 300.0)
+}
+
+test "the wheel turns the visitor once for a burst" {
+  tab = open_tab("/")
+  for _ in 0..3 { tab.scroll_by(css(".realms"), 0, 100) }
+  expect visitor_stance(tab) == (8, 3, 180.0)
+}
+
+test "the visitor can't be sent out of sight" {
+  tab = open_tab("/")
+  for _ in 0..30 { tab.press("right") }
+  expect visitor_stance(tab) == (24, 3, 120.0)
+}
+
+test "a drag follows the pointer, and is undone as one step" {
+  tab = open_tab("/")
+  expect tab.is_disabled("Undo")
+  point_at(tab, 8, 3)
+  tab.pointer_down()
+  point_at(tab, 7, 5)
+  tab.press("e")
+  point_at(tab, 5, 4)
+  tab.pointer_up()
+  expect visitor_stance(tab) == (5, 4, 180.0)
+
+  tab.click("Undo")
+  expect visitor_stance(tab) == (8, 3, 120.0) and tab.is_disabled("Undo")
+}
+
+test "Escape drops a drag, and the pointer then moves nothing" {
+  tab = open_tab("/")
+  point_at(tab, 8, 3)
+  tab.pointer_down()
+  point_at(tab, 7, 5)
+  tab.press("escape")
+  point_at(tab, 5, 4)
+  tab.pointer_up()
+  expect visitor_stance(tab) == (8, 3, 120.0) and tab.is_disabled("Undo")
+}
+
+test "a touch that's interrupted puts the visitor back" {
+  tab = open_tab("/")
+  tab.finger_down(css(".realms"), 300.0, 90.0)
+  tab.finger_move(css(".realms"), 230.0, 90.0)
+  expect visitor_stance(tab) == (6, 3, 120.0)
+  tab.cancel_touch()
+  expect visitor_stance(tab) == (8, 3, 120.0) and tab.is_disabled("Undo")
+}
