@@ -3,6 +3,7 @@
 @palette { color: #a8365f; gray: warm }
 
 :root {
+  --font-size: 15px;
   --font-heading: "Iowan Old Style", "Palatino Linotype", Palatino, Georgia, "Liberation Serif", serif;
   --radius: 10px;
   --paper: #fffaf0;
@@ -16,10 +17,13 @@
 
 main {
   display: grid;
-  grid-template: "header stage" auto "panel stage" 1fr / 21rem 1fr;
+  grid-template: "header stage" auto "panel stage" 1fr / 22rem minmax(0, 1fr);
   height: 100dvh;
   background: var(--paper);
   color: var(--ink);
 }
 
 .stage { grid-area: stage; }
+.panel { grid-area: panel; }
+
+h1, h2, h3 { margin: 0; font-family: var(--font-heading); }

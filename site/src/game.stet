@@ -1,6 +1,7 @@
 // The wedding that's open, and how the player has arranged it.
 import extra/undo
-import ./rules/courtship { Courtship }
+import ./rules/courtship { Courtship, Outcome }
+import ./rules/edge { longest_line }
 import ./rules/hex { Hex }
 import ./rules/land { middle }
 import ./rules/wedding { Wedding }
@@ -15,6 +16,12 @@ var history = undo.History<Courtship>.new()
 // While the visitor is being dragged, this is how things stood when it was picked up.
 var before_drag: Courtship? = none
 
+// What came of the last tap, until something else happens.
+pub var outcome = Outcome {}
+
+pub live overlaps = @courtship.overlaps()
+pub live contacts = @courtship.settled_contacts()
+pub live stretch = longest_line(@contacts)
 pub live is_dragging = @before_drag is not none
 pub live can_undo = @history.can_undo()
 
@@ -28,7 +35,12 @@ fn opening(wedding: Wedding) -> Courtship {
 fn arrange(take next: Courtship) {
   if next == @courtship { return }
   if not @is_dragging { @history.record(@courtship) }
+  show(next)
+}
+
+fn show(take next: Courtship) {
   @courtship = next
+  @outcome = Outcome {}
 }
 
 pub fn slide(step: Hex) {
@@ -43,6 +55,19 @@ pub fn turn(sixths: Int) {
   arrange(next)
 }
 
+pub fn trim(place: Hex) {
+  var next = @courtship
+  result = next.trim_at(place)
+  arrange(next)
+  @outcome = result
+}
+
+pub fn restore_all() {
+  var next = @courtship
+  next.restore_all()
+  arrange(next)
+}
+
 pub fn pick_up() {
   if not @is_dragging { @before_drag = @courtship }
 }
@@ -52,8 +77,10 @@ pub fn put_down() {
   if before != @courtship { @history.record(before) }
 }
 
-pub fn cancel_drag() { @courtship = @before_drag.take() else return }
+pub fn cancel_drag() { show(@before_drag.take() else return) }
 
 pub fn take_back() {
-  if @is_dragging { cancel_drag() } else { @history.undo(edit @courtship) }
+  if @is_dragging { return cancel_drag() }
+  @history.undo(edit @courtship)
+  @outcome = Outcome {}
 }

@@ -1,5 +1,5 @@
 // Helpers that play the page as a person would, and read its drawing back.
-import test_tabs { BrowserTab, css, wait }
+import test_tabs { BrowserTab, css, role, wait }
 import ./rules/hex { Hex }
 import ./scene/plane { Point, center_of, tile_under }
 
@@ -33,4 +33,30 @@ pub fn point_at(tab: BrowserTab, q: Int, r: Int) {
 
 pub fn press_keys(tab: BrowserTab, keys: Str) {
   for key in keys.words() { tab.press(key) }
+}
+
+pub fn tap_at(tab: BrowserTab, q: Int, r: Int) {
+  wait(2s)
+  point_at(tab, q, r)
+  tab.pointer_down()
+  tab.pointer_up()
+}
+
+// Flies the first wedding's visitor from where it starts to where it fits, overlapping by two
+// tiles.
+pub fn fly_to_the_fit(tab: BrowserTab) { press_keys(tab, "q q up left left left left") }
+
+// What the page says above the realms.
+pub fn herald(tab: BrowserTab) -> Text { tab.texts(role(:status)).join(" ") }
+
+pub fn allowances(tab: BrowserTab) -> List<Text> { tab.texts(css(".family p")) }
+
+// The first and the last point of a path.
+pub fn ends_of(tab: BrowserTab, selector: Str) -> (Text, Text) {
+  numbers = numbers_of(tab, selector, "d")
+  last = numbers.size - 1
+  (
+    Point { x: numbers[0], y: numbers[1] }.svg(),
+    Point { x: numbers[last - 1], y: numbers[last] }.svg(),
+  )
 }

@@ -2,6 +2,7 @@
 import extra/gestures
 import ./camera
 import ./game
+import ./rules/hex { Hex }
 import ./scene/plane { Point, center_of, tile_under }
 
 var pointers = gestures.Pointers.new()
@@ -9,7 +10,14 @@ var pointers = gestures.Pointers.new()
 // The visitor moves by whole tiles. This is how far the drag has gone beyond the last of them.
 var slack = Point {}
 
+// The place that a mouse is resting on.
+pub var hovered: Hex? = none
+
 fn box_of(event: PointerEvent) -> Point { Point { x: event.width, y: event.height } }
+
+fn place_of(event: PointerEvent) -> Hex {
+  tile_under(camera.frame.point_at(Point { x: event.x, y: event.y }, box_of(event)))
+}
 
 pub fn press(event: PointerEvent) {
   if event.button != 0 { return }
@@ -20,6 +28,7 @@ pub fn press(event: PointerEvent) {
 
 // A drag steers the visitor from anywhere, so that a finger needn't hide the coast.
 pub fn move(event: PointerEvent) {
+  @hovered = if event.touch or game.is_dragging { none } else { place_of(event) }
   motion = @pointers.move(event) else return
   if not game.is_dragging { return }
 
@@ -30,9 +39,12 @@ pub fn move(event: PointerEvent) {
 }
 
 pub fn lift(event: PointerEvent) {
-  @pointers.lift(event)
+  is_tap = @pointers.lift(event) and game.is_dragging
   if @pointers.count() == 0 { game.put_down() }
+  if is_tap { game.trim(place_of(event)) }
 }
+
+pub fn leave() { @hovered = none }
 
 pub fn cancel(event: PointerEvent) {
   @pointers.cancel(event)

@@ -1,7 +1,7 @@
 .stage {
   position: relative;
   display: grid;
-  grid-template: minmax(0, 1fr) auto / minmax(0, 1fr);
+  grid-template: 5rem minmax(0, 1fr) auto / minmax(0, 1fr);
   overflow: hidden;
   user-select: none;
 }
@@ -9,6 +9,23 @@
 /* The drawing runs on under whatever is above and below it. */
 .realms { position: relative; width: 100%; height: 100%; overflow: visible; touch-action: none; cursor: grab; }
 .realms.dragging { cursor: grabbing; }
+
+/* Its row has a fixed height, so that a longer message doesn't move the realms. */
+.herald { z-index: 1; align-self: start; justify-self: center; padding: 1rem 1rem 0; pointer-events: none; }
+
+.herald p {
+  max-width: 42rem;
+  margin: 0;
+  padding: 0.6rem 1.2rem;
+  border-radius: 1.3rem;
+  background: #fffaf0e8;
+  box-shadow: 0 2px 12px #3d2f4522;
+  text-align: center;
+  text-wrap: balance;
+}
+
+.herald strong { display: block; }
+.refused strong { color: #b3202f; }
 
 .helm {
   position: relative;

@@ -1,7 +1,9 @@
 // Two realms as the player has arranged them. They may overlap until they dock.
+import ./edge { Edge }
 import ./hex { Hex, Pose }
 import ./land { middle }
 import ./realm { Realm, Refusal }
+import ./seam { contacts }
 
 // The home realm stays where it is, and the visitor flies round it.
 pub type Family = home | visitor
@@ -22,6 +24,13 @@ pub fn Courtship.visiting_land(self) -> List<Hex> { @visitor.land.map(tile => @p
 // The places where both realms have land.
 pub fn Courtship.overlaps(self) -> List<Hex> {
   @visiting_land().filter(place => @home.land.has(place))
+}
+
+// The edges along which the realms touch, leaving out the tiles that are still in dispute.
+pub fn Courtship.settled_contacts(self) -> List<Edge> {
+  disputed = @overlaps()
+  edges = contacts(@home.land, @visiting_land())
+  edges.filter(edge => not disputed.has(edge.tile) and not disputed.has(edge.beyond()))
 }
 
 // The places where this family has given up land.
@@ -57,6 +66,8 @@ pub data Outcome {
   cost: Int = 0,
   objections: List<Objection> = [],
 }
+
+pub fn Outcome.is_refused(self) -> Bool { @shaved is none and not @objections.is_empty() }
 
 // Shaves the tile at a place, or restores it if it's gone. Where the realms overlap, each call
 // passes the loss along: to the home family, then to the visitor, and then to neither.

@@ -63,3 +63,8 @@ test "the visitor turns about its middle, and six turns bring it back" {
   courtship.turn_by(-7)
   expect courtship == two_bars(at(0, 5))
 }
+
+test "a tile in dispute isn't counted as touching" {
+  expect two_bars(at(6, 0), turn: 3).settled_contacts().is_empty()
+  expect two_bars(at(0, 1)).settled_contacts().size == 7
+}

@@ -1,0 +1,19 @@
+.panel { display: flex; flex-direction: column; gap: 1.2rem; min-height: 0; padding: 1.2rem 1.5rem 1.5rem; overflow-y: auto; }
+p { margin: 0; }
+
+.families { display: grid; gap: 0.6rem; }
+
+.family {
+  display: grid;
+  grid-template: auto auto / 1fr auto;
+  align-items: center;
+  padding: 0.7rem 0.9rem;
+  border-radius: var(--radius);
+  background: color-mix(in srgb, var(--land) 22%, var(--paper));
+}
+
+.family h3 { font-size: 1.2rem; color: color-mix(in srgb, var(--land-edge) 75%, black); }
+.family p { font-size: 0.9rem; }
+.tokens { display: flex; grid-area: 1 / 2 / 3; }
+.token { width: 1.6rem; fill: var(--land); stroke: var(--land-edge); stroke-width: 2.5; transition: fill 0.3s; }
+.token.spent { fill: transparent; stroke-dasharray: 5 5; }

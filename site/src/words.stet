@@ -1,0 +1,47 @@
+// What the page says to the player.
+import ./rules/courtship { Courtship, Objection, Outcome }
+import ./rules/wedding { Number, realm_name }
+
+pub fn tiles(count: Int) -> Text { count.with_noun("tile", "tiles") }
+pub fn steps(count: Int) -> Text { count.with_noun("step", "steps") }
+
+// What came of a tap. It's empty if nothing did.
+pub fn report(number: Number, outcome: Outcome) -> Text {
+  var sentences = outcome.objections.map(objection => refusal(number, objection))
+  if outcome.shaved is some(family) {
+    fallen = if outcome.cost > 1 { ", counting the land that fell with the cut" } else { "" }
+    sentences.push("{realm_name(number, family)} gives up {tiles(outcome.cost)}{fallen}.")
+  } else if outcome.restored is some(family) {
+    sentences.push("{realm_name(number, family)} has its land back.")
+  }
+
+  sentences.join(" ")
+}
+
+fn refusal(number: Number, objection: Objection) -> Text {
+  name = realm_name(number, objection.family)
+  match objection.refusal {
+    :no_land => "{name} has no land there."
+    :removes(landmark) => "{name} will never give up its {landmark.kind.name}."
+    :detaches(landmark) => "{name} won't have its {landmark.kind.name} cut adrift."
+    :inland => "{name} can only be shaved from the coast."
+    :too_costly(_, 0) => "{name} has no more land to spare."
+    :too_costly(cost, left) => "That cut would cost {name} {tiles(cost)}, and it can spare {left}."
+  }
+}
+
+// What to do next. `stretch` is the length of the longest stretch of contact.
+pub fn advice(number: Number, courtship: Courtship, stretch: Int) -> Text {
+  overlaps = courtship.overlaps().size
+  spare = courtship.home.allowance_left() + courtship.visitor.allowance_left()
+  overlap = overlaps.with_noun("tile overlaps", "tiles overlap")
+  if overlaps > spare {
+    "{overlap}, which is more than the families can spare. Try another fit."
+  } else if overlaps > 0 {
+    "{overlap}. Tap a striped tile to shave it, and again to have the other family give it up."
+  } else if stretch > 0 {
+    "The coasts meet for {steps(stretch)}. Dock here, or look for a longer seam."
+  } else {
+    "Drag {realm_name(number, :visitor)} over to {realm_name(number, :home)}, and turn it until their coasts nearly fit."
+  }
+}
