@@ -2,14 +2,18 @@
 import ./game
 import ./rules/courtship { Courtship }
 import ./scene/island { Stance, pivot_of }
+import ./scene/paths { corners_along }
 import ./scene/plane { Frame, Point, center_of }
 
 live resting_stance = Stance {
-  at: center_of(game.courtship.pivot()),
-  degrees: 60.0 * F64(game.courtship.pose.turn),
+  at: center_of(game.shown.pivot()),
+  degrees: 60.0 * F64(game.shown.pose.turn),
 }
 
-live subject = both_realms(game.courtship)
+live subject = match game.dance {
+  some(docking) => Frame.around(corners_along(docking.seam), 65.0)
+  none => both_realms(game.shown)
+}
 
 var aim = @subject.grown(1.1)
 pub var frame = @aim

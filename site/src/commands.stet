@@ -3,7 +3,7 @@ import widgets/shortcuts { Command }
 import ./game
 import ./rules/hex { Hex }
 
-pub type Order = west | east | north | south | turn_left | turn_right | undo | cancel_drag
+pub type Order = west | east | north | south | turn_left | turn_right | dock | undo | cancel_drag
 
 pub const commands: List<Command<Order>> = [
   Command { id: :west, label: "Slide west", keys: "left" },
@@ -12,6 +12,7 @@ pub const commands: List<Command<Order>> = [
   Command { id: :south, label: "Slide south", keys: "down" },
   Command { id: :turn_left, label: "Turn left", keys: "q" },
   Command { id: :turn_right, label: "Turn right", keys: "e" },
+  Command { id: :dock, label: "Dock and dance", keys: "d" },
   Command { id: :undo, label: "Undo", keys: "mod+z" },
   Command { id: :cancel_drag, label: "Cancel a drag", keys: "escape" },
 ]
@@ -28,6 +29,7 @@ pub fn hear_key(event: KeyEvent) {
     :south => game.slide(Hex { q: -zigzag, r: 1 })
     :turn_left => game.turn(-1)
     :turn_right => game.turn(1)
+    :dock => game.dock()
     :undo => game.take_back()
     :cancel_drag => game.cancel_drag()
   }

@@ -1,15 +1,21 @@
 // The wedding that's open, and how the player has arranged it.
 import extra/undo
 import ./rules/courtship { Courtship, Outcome }
+import ./rules/docking { Docking }
 import ./rules/edge { longest_line }
 import ./rules/hex { Hex }
 import ./rules/land { middle }
+import ./rules/matchmaker { best_docking }
 import ./rules/wedding { Wedding }
 
 // How many tiles from the home realm's middle the visitor's may be, so that it can't get lost.
 const tether = 24
 
+// While the page's best is on show, the player's own docking waits behind it.
+pub type Phase = arranging | docked(Docking) | shown_best(Docking)
+
 pub var wedding = Wedding(1)
+pub var phase = Phase.arranging
 pub var courtship = opening(@wedding)
 var history = undo.History<Courtship>.new()
 
@@ -19,10 +25,24 @@ var before_drag: Courtship? = none
 // What came of the last tap, until something else happens.
 pub var outcome = Outcome {}
 
+pub live best = best_docking(@wedding.home, @wedding.visitor)
+
+// The docking that the guests are dancing on.
+pub live dance: Docking? = match @phase {
+  :arranging => none
+  :docked(docking) => docking
+  :shown_best(_) => @best
+}
+
+// The realms as they're drawn.
+pub live shown = @dance?.courtship else @courtship
+
 pub live overlaps = @courtship.overlaps()
 pub live contacts = @courtship.settled_contacts()
 pub live stretch = longest_line(@contacts)
 pub live is_dragging = @before_drag is not none
+pub live is_arranging = @phase is :arranging
+pub live can_dock = @overlaps.is_empty() and not @stretch.is_empty()
 pub live can_undo = @history.can_undo()
 
 // The visitor waits to the east, or to the south on a tall screen.
@@ -33,12 +53,12 @@ fn opening(wedding: Wedding) -> Courtship {
 
 // Each change is one step to undo, except that a whole drag is one.
 fn arrange(take next: Courtship) {
-  if next == @courtship { return }
+  if not @is_arranging or next == @courtship { return }
   if not @is_dragging { @history.record(@courtship) }
-  show(next)
+  replace_with(next)
 }
 
-fn show(take next: Courtship) {
+fn replace_with(take next: Courtship) {
   @courtship = next
   @outcome = Outcome {}
 }
@@ -69,7 +89,7 @@ pub fn restore_all() {
 }
 
 pub fn pick_up() {
-  if not @is_dragging { @before_drag = @courtship }
+  if @is_arranging and not @is_dragging { @before_drag = @courtship }
 }
 
 pub fn put_down() {
@@ -77,10 +97,25 @@ pub fn put_down() {
   if before != @courtship { @history.record(before) }
 }
 
-pub fn cancel_drag() { show(@before_drag.take() else return) }
+pub fn cancel_drag() { replace_with(@before_drag.take() else return) }
 
 pub fn take_back() {
+  if not @is_arranging { return undock() }
   if @is_dragging { return cancel_drag() }
   @history.undo(edit @courtship)
   @outcome = Outcome {}
+}
+
+pub fn dock() {
+  if not @is_arranging { return }
+  docking = Docking.of(@courtship) catch _ { return }
+  put_down()
+  @outcome = Outcome {}
+  @phase = :docked(docking)
+}
+
+pub fn undock() { @phase = :arranging }
+
+pub fn show_best() {
+  if @phase is :docked(docking) { @phase = :shown_best(docking) }
 }

@@ -4,6 +4,7 @@ import ./rules/courtship { Family }
 import ./rules/hex { Hex }
 import ./rules/wedding { realm_name }
 import ./scene/paths { tile_path }
+import ./score { Score }
 import ./words
 
 pub view Panel() {
@@ -11,12 +12,13 @@ pub view Panel() {
     <div class="families">
       for family in Family.all { <Allowance family={family}/> }
     </div>
+    <Score/>
   </section>
 }
 
 view Allowance(family: Family) {
-  live allowance = game.courtship.realm(family).chart.allowance
-  live left = game.courtship.realm(family).allowance_left()
+  live allowance = game.shown.realm(family).chart.allowance
+  live left = game.shown.realm(family).allowance_left()
 
   <div class="family {family.name}">
     <h3>{realm_name(game.wedding.number, family)}</h3>

@@ -60,3 +60,21 @@ pub fn ends_of(tab: BrowserTab, selector: Str) -> (Text, Text) {
     Point { x: numbers[last - 1], y: numbers[last] }.svg(),
   )
 }
+
+// Lays the first wedding's realms together along their best seam, of 17 steps.
+pub fn make_the_match(tab: BrowserTab) {
+  fly_to_the_fit(tab)
+  tab.press_in("Overlap, column 3, row 2", "enter")
+  tab.press_in("Overlap, column 1, row 4", "enter")
+}
+
+// Stops one tile east of the fit, where the realms touch in two places, for 3 steps and for 2.
+pub fn make_a_poor_match(tab: BrowserTab) { press_keys(tab, "q q up left left left") }
+
+// The player's figure, and then the page's.
+pub fn gauges(tab: BrowserTab) -> List<Text> { tab.texts(css(".gauges dd:not(.bar)")) }
+
+pub fn dock_and_skip(tab: BrowserTab) {
+  tab.click("Dock and dance")
+  tab.click("Skip to the end")
+}

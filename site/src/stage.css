@@ -7,7 +7,8 @@
 }
 
 /* The drawing runs on under whatever is above and below it. */
-.realms { position: relative; width: 100%; height: 100%; overflow: visible; touch-action: none; cursor: grab; }
+.realms { position: relative; width: 100%; height: 100%; overflow: visible; touch-action: none; }
+.realms.steerable { cursor: grab; }
 .realms.dragging { cursor: grabbing; }
 
 /* Its row has a fixed height, so that a longer message doesn't move the realms. */

@@ -4,17 +4,22 @@ import ./camera
 import ./game
 import ./marks { Contacts, Disputes }
 import ./pointer
-import ./rules/courtship { Courtship }
-import ./scene/island { Ground, Landmarks, Rock, Stance, pivot_of }
+import ./procession
+import ./scene/dancers { DanceFloor, Dancers }
+import ./scene/island { Ground, Landmarks, Rock, Roofs, Stance, pivot_of }
 import ./scene/sky { Sky }
 import ./words
 
 pub view Stage() {
+  live is_triumph =
+    procession.is_over and game.phase is :docked(docking) and docking.steps() >= game.best.steps()
+
   <div class="stage">
-    <Sky/>
+    <Sky is_evening={not game.is_arranging} has_fireworks={@is_triumph}/>
     <Herald/>
     <svg
       class="realms"
+      class.steerable={game.is_arranging}
       class.dragging={game.is_dragging}
       viewBox={camera.frame.view_box()}
       role="group"
@@ -31,37 +36,50 @@ pub view Stage() {
         pointer.roll(event.dy)
       }
     >
-      <Realms courtship={game.courtship}>
-        <Disputes/>
-        <Contacts/>
-      </Realms>
+      <Realms/>
     </svg>
-    <Helm/>
+    if game.is_arranging { <Helm/> }
   </div>
 }
 
-// The children lie on the ground, under the landmarks.
-view Realms(courtship: Courtship, children: view()) {
-  live home = courtship.home
-  live visitor = courtship.visitor
+// Everything in the sky, from the bottom up.
+view Realms() {
+  live home = game.shown.home
+  live visitor = game.shown.visitor
   live moored = Stance { at: pivot_of(@home) }
 
   <Rock realm={@home} stance={@moored}/>
   <Rock realm={@visitor} stance={camera.stance}/>
   <Ground realm={@home} family={:home} stance={@moored}/>
   <Ground realm={@visitor} family={:visitor} stance={camera.stance}/>
-  children()
+  if game.dance is some(docking) {
+    <DanceFloor docking={docking} progress={procession.progress}/>
+  } else {
+    <Disputes/>
+    <Contacts/>
+  }
   <Landmarks realm={@home} family={:home} stance={@moored}/>
   <Landmarks realm={@visitor} family={:visitor} stance={camera.stance}/>
+  if game.dance is some(docking) {
+    <Dancers docking={docking} progress={procession.progress}/>
+  }
+  <Roofs realm={@home} family={:home} stance={@moored}/>
+  <Roofs realm={@visitor} family={:visitor} stance={camera.stance}/>
 }
 
 view Herald() {
   live report = words.report(game.wedding.number, game.outcome)
+  live advice = match game.phase {
+    :arranging => words.advice(game.wedding.number, game.courtship, game.stretch.size)
+    :docked(docking) => words.announcement(game.wedding.number, docking.steps(), procession.is_over)
+    :shown_best(_) =>
+      "This is the best docking that the page found, with {words.steps(game.best.steps())}."
+  }
 
   <div class="herald" role="status">
     <p class.refused={game.outcome.is_refused()}>
       if not @report.is_empty() { <strong>{@report}</strong> " " }
-      <span>{words.advice(game.wedding.number, game.courtship, game.stretch.size)}</span>
+      <span>{@advice}</span>
     </p>
   </div>
 }

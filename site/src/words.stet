@@ -1,6 +1,7 @@
 // What the page says to the player.
 import ./rules/courtship { Courtship, Objection, Outcome }
-import ./rules/wedding { Number, realm_name }
+import ./rules/verdict { splendid_from }
+import ./rules/wedding { Number, couple, realm_name }
 
 pub fn tiles(count: Int) -> Text { count.with_noun("tile", "tiles") }
 pub fn steps(count: Int) -> Text { count.with_noun("step", "steps") }
@@ -43,5 +44,25 @@ pub fn advice(number: Number, courtship: Courtship, stretch: Int) -> Text {
     "The coasts meet for {steps(stretch)}. Dock here, or look for a longer seam."
   } else {
     "Drag {realm_name(number, :visitor)} over to {realm_name(number, :home)}, and turn it until their coasts nearly fit."
+  }
+}
+
+pub fn announcement(number: Number, length: Int, is_over: Bool) -> Text {
+  if is_over {
+    "{couple(number)} are wed, with a dance of {steps(length)}."
+  } else {
+    "The realms are joined! {couple(number)} lead their guests along the seam."
+  }
+}
+
+pub fn comparison(length: Size, best: Size) -> Text {
+  if length > best { return "You beat the page's best by {steps(length - best)}." }
+  if length == best { return "The page found no longer seam than yours." }
+
+  short = "That's {steps(best - length)} short of the page's best."
+  if length >= splendid_from(best) {
+    short
+  } else {
+    "{short} A second ring takes {splendid_from(best)}."
   }
 }

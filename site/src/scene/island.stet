@@ -1,10 +1,10 @@
-// A realm in the sky. It's drawn in three layers, so that one realm's rock never hides the other's
+// A realm in the sky. It's drawn in layers, so that one realm's rock never hides the other's
 // grass, and no grass hides a landmark.
 import ../rules/courtship { Family }
 import ../rules/hex { Hex }
 import ../rules/land { is_coast, middle }
 import ../rules/realm { Realm }
-import ./landmarks { Orchard, Tower }
+import ./landmarks { Orchard, Roof, Tower }
 import ./paths { coast_path, tiles_path, whim }
 import ./plane { Point, center_of }
 
@@ -98,16 +98,24 @@ pub view Ground(realm: Realm, family: Family, stance: Stance) {
 }
 
 // Landmarks stay upright as their realm turns.
-pub view Landmarks(realm: Realm, family: Family, stance: Stance) {
-  live pivot = pivot_of(realm)
+fn upright_at(tile: Hex, realm: Realm, stance: Stance) -> Text {
+  at = stance.at + (center_of(tile) - pivot_of(realm)).rotated(stance.degrees)
+  "translate({at.svg()})"
+}
 
+pub view Landmarks(realm: Realm, family: Family, stance: Stance) {
   for landmark in realm.chart.landmarks {
-    at = stance.at + (center_of(landmark.tile) - @pivot).rotated(stance.degrees)
-    <g class="landmark {family.name}" transform="translate({at.svg()})">
+    <g class="landmark {family.name}" transform={upright_at(landmark.tile, realm, stance)}>
       match landmark.kind {
         :tower => <Tower/>
         :orchard => <Orchard/>
       }
     </g>
+  }
+}
+
+pub view Roofs(realm: Realm, family: Family, stance: Stance) {
+  for landmark in realm.chart.landmarks if landmark.kind == :tower {
+    <g class="roofs {family.name}" transform={upright_at(landmark.tile, realm, stance)}><Roof/></g>
   }
 }

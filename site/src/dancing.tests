@@ -1,0 +1,76 @@
+import test_tabs { css, open_tab, role, wait }
+import ./player {
+  allowances, dock_and_skip, fly_to_the_fit, gauges, herald, make_a_poor_match, make_the_match,
+  press_keys, visitor_stance,
+}
+
+with test_tabs
+
+test "realms that are apart or overlap can't be docked, by the button or the key" {
+  tab = open_tab("/")
+  expect gauges(tab) == ["0 steps", "17 steps"] and tab.is_disabled("Dock and dance")
+  tab.press("d")
+  fly_to_the_fit(tab)
+  tab.press("d")
+  expect tab.is_disabled("Dock and dance") and tab.count(css(".dusk")) == 0
+}
+
+test "the guests dance the whole seam, and then it's compared with the page's best" {
+  tab = open_tab("/")
+  make_the_match(tab)
+  tab.click("Dock and dance")
+  wait(2100ms)
+  expect gauges(tab) == ["9 steps", "17 steps"] and tab.count(css(".dancer")) == 9
+  expect tab.count(css(".verdict")) == 0 and tab.count(css(".dusk")) == 1
+
+  wait(2s)
+  expect gauges(tab) == ["17 steps", "17 steps"] and tab.count(css(".dancer")) == 17
+  expect herald(tab) == "Rosalind & Casimir are wed, with a dance of 17 steps."
+  expect tab.texts(css(".verdict h3")) == ["A perfect match"]
+    and tab.is_visible(role(:img, "3 of 3 rings"))
+  expect tab.count(css(".firework")) == 8 and not tab.is_visible("Show the page's best")
+
+  // The couple end on the last edge, to the east of (1, 5).
+  expect tab.attribute(css(".ribbon + .dancer"), "transform") == "translate(138.6 150.0)"
+}
+
+test "only the longest stretch is danced on" {
+  tab = open_tab("/")
+  make_a_poor_match(tab)
+  dock_and_skip(tab)
+  expect gauges(tab) == ["3 steps", "17 steps"] and tab.count(css(".dancer")) == 3
+  expect tab.texts(css(".verdict p"))
+    == ["That's 14 steps short of the page's best. A second ring takes 14."]
+  expect tab.is_visible(role(:img, "1 of 3 rings")) and tab.count(css(".firework")) == 0
+}
+
+test "docked realms can't be moved" {
+  tab = open_tab("/")
+  make_the_match(tab)
+  press_keys(tab, "d left e d")
+  expect visitor_stance(tab) == (4, 2, 0.0)
+}
+
+test "the page's best can be shown, and the player's own comes back afterward" {
+  tab = open_tab("/")
+  make_a_poor_match(tab)
+  dock_and_skip(tab)
+  tab.click("Show the page's best")
+  wait(5s)
+  expect visitor_stance(tab) == (4, 2, 0.0) and tab.count(css(".dancer")) == 17
+  expect allowances(tab) == ["Can spare 0 of 1 tile", "Can spare 0 of 1 tile"]
+  expect gauges(tab) == ["3 steps", "17 steps"] and tab.count(css(".firework")) == 0
+
+  tab.click("Undock and try again")
+  expect visitor_stance(tab) == (5, 2, 0.0) and tab.count(css(".dancer")) == 0
+  expect allowances(tab) == ["Can spare 1 of 1 tile", "Can spare 1 of 1 tile"]
+}
+
+test "a dance that's broken off starts afresh the next time" {
+  tab = open_tab("/")
+  make_the_match(tab)
+  tab.press("d")
+  wait(2s)
+  press_keys(tab, "ctrl+z d")
+  expect gauges(tab) == ["0 steps", "17 steps"]
+}
