@@ -37,6 +37,18 @@ task take_aim {
   if not @aim.holds(@subject) or not @subject.grown(1.4).holds(@aim) { @aim = @subject.grown(1.1) }
 }
 
+// At each new wedding, the visitor flies in from afar.
+task arrive {
+  restart on game.wedding.number
+
+  @aim = @subject.grown(1.1)
+  @frame = @aim.grown(1.3)
+  @stance = Stance {
+    ..@resting_stance,
+    at: pivot_of(game.shown.home).toward(@resting_stance.at, 3.0),
+  }
+}
+
 task glide {
   run while @frame != @aim or @stance != @resting_stance
 

@@ -1,12 +1,15 @@
 // The wedding that's open, and how the player has arranged it.
 import extra/undo
+import ./address
+import ./keepsakes
+import ./rules/album { Keepsake }
 import ./rules/courtship { Courtship, Outcome }
 import ./rules/docking { Docking }
 import ./rules/edge { longest_line }
 import ./rules/hex { Hex }
 import ./rules/land { middle }
 import ./rules/matchmaker { best_docking }
-import ./rules/wedding { Wedding }
+import ./rules/wedding { Number, Wedding }
 
 // How many tiles from the home realm's middle the visitor's may be, so that it can't get lost.
 const tether = 24
@@ -14,7 +17,7 @@ const tether = 24
 // While the page's best is on show, the player's own docking waits behind it.
 pub type Phase = arranging | docked(Docking) | shown_best(Docking)
 
-pub var wedding = Wedding(1)
+pub var wedding = Wedding(address.asked_for else keepsakes.album.next_to_play())
 pub var phase = Phase.arranging
 pub var courtship = opening(@wedding)
 var history = undo.History<Courtship>.new()
@@ -26,6 +29,9 @@ var before_drag: Courtship? = none
 pub var outcome = Outcome {}
 
 pub live best = best_docking(@wedding.home, @wedding.visitor)
+
+// The player's longest dance at this wedding.
+pub live record = keepsakes.album.keepsakes.get(@wedding.number)?.replayed(@wedding)
 
 // The docking that the guests are dancing on.
 pub live dance: Docking? = match @phase {
@@ -49,6 +55,15 @@ pub live can_undo = @history.can_undo()
 fn opening(wedding: Wedding) -> Courtship {
   (width, height) = Window.size()
   wedding.opening(if height > width { Hex { q: -1, r: 2 } } else { Hex { q: 1 } })
+}
+
+pub fn open(number: Number) {
+  if number == @wedding.number { return }
+  @wedding = Wedding(number)
+  @phase = :arranging
+  @before_drag = none
+  @history.clear()
+  replace_with(opening(@wedding))
 }
 
 // Each change is one step to undo, except that a whole drag is one.
@@ -88,6 +103,8 @@ pub fn restore_all() {
   arrange(next)
 }
 
+pub fn return_to_record() { arrange(@record?.courtship else return) }
+
 pub fn pick_up() {
   if @is_arranging and not @is_dragging { @before_drag = @courtship }
 }
@@ -110,6 +127,7 @@ pub fn dock() {
   if not @is_arranging { return }
   docking = Docking.of(@courtship) catch _ { return }
   put_down()
+  keepsakes.remember(@wedding.number, Keepsake.of(docking, @best.steps()))
   @outcome = Outcome {}
   @phase = :docked(docking)
 }

@@ -1,8 +1,10 @@
 // The length of the seam beside the best that the page found, and what can be done next.
 import icons { Icon }
+import ./address
 import ./game
 import ./procession
 import ./rules/verdict { judge, most_rings }
+import ./rules/wedding { Number }
 import ./words
 
 pub view Score() {
@@ -28,6 +30,15 @@ pub view Score() {
       <button class="primary" disabled={not game.can_dock} on.click={game.dock()}>
         <Icon name={icons.anchor}/>"Dock and dance"
       </button>
+      if game.record is some(record) {
+        <button
+          class="ghost"
+          disabled={record.courtship == game.courtship}
+          on.click={game.return_to_record()}
+        >
+          "Back to my best, of {words.steps(record.steps())}"
+        </button>
+      }
     } else if not procession.is_over {
       <button autofocus on.click={procession.skip()}>"Skip to the end"</button>
     } else {
@@ -64,8 +75,21 @@ pub view Rings(count: Int) {
 }
 
 view Choices() {
-  <button autofocus on.click={game.undock()}>"Undock and try again"</button>
-  if game.phase is :docked(docking) and docking.steps() < game.best.steps() {
+  live can_improve = game.phase is :docked(docking) and docking.steps() < game.best.steps()
+
+  if Number.of(game.wedding.number + 1) is some(next) {
+    <button
+      class.primary={not @can_improve}
+      autofocus={not @can_improve}
+      on.click={address.go_to(next)}
+    >
+      "Next wedding"<Icon name={icons.arrow_right}/>
+    </button>
+  }
+  <button class.primary={@can_improve} autofocus={@can_improve} on.click={game.undock()}>
+    "Undock and try again"
+  </button>
+  if @can_improve {
     <button class="ghost" on.click={game.show_best()}>"Show the page's best"</button>
   }
 }

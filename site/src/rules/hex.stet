@@ -1,7 +1,8 @@
 // The grid of six-sided tiles that both realms are made of.
+import json { Json }
 
 // A tile's place. q counts to the east, and r to the south-east.
-pub data Hex { q: Int = 0, r: Int = 0 }
+pub data Hex is Json { q: Int = 0, r: Int = 0 }
 
 // The sides go clockwise, and each has the step that crosses it.
 pub table Side | q: Int | r: Int {
@@ -60,7 +61,7 @@ pub fn Hex.turned(self, turn: Turn) -> Hex {
 }
 
 // Where a realm is: it's turned about its own origin, which is then moved to `at`.
-pub data Pose { turn: Turn = 0, at: Hex = Hex {} }
+pub data Pose is Json { turn: Turn = 0, at: Hex = Hex {} }
 
 // Where one of the realm's own tiles lies in the sky.
 pub fn Pose.place(self, tile: Hex) -> Hex { tile.turned(@turn).plus(@at) }

@@ -7,7 +7,7 @@ import ./land { middle }
 import ./realm { Realm }
 import ./wilds { Recipe, grow_realms }
 
-pub const last_number = 9999
+pub const last_number = 1200
 pub type Number = Int where 1 <= it <= last_number
 
 // The realms get larger through the first season, and stay at that size afterward.
