@@ -1,18 +1,30 @@
 // Docking the Wedding Islands: fit two floating realms together, along the longest coast you can.
+import icons { Icon }
 import ./commands { hear_key }
+import ./gallery { Gallery }
 import ./game
 import ./panel { Panel }
 import ./rules/wedding { couple }
 import ./stage { Stage }
 
 view Page() {
+  var shows_album = false
+
   <main class="light" on.keydown={hear_key(event)}>
     <header>
       <h1>"Docking the Wedding Islands"</h1>
-      <p class="number">"Wedding {game.wedding.number}"</p>
-      <h2>{couple(game.wedding.number)}</h2>
+      <nav>
+        <button class="ghost" on.click={@shows_album = true}>
+          <Icon name={icons.book_heart}/><span>"Album"</span>
+        </button>
+      </nav>
+      <hgroup>
+        <p>"Wedding {game.wedding.number}"</p>
+        <h2>{couple(game.wedding.number)}</h2>
+      </hgroup>
     </header>
     <Stage/>
     <Panel/>
+    if @shows_album { <Gallery on.close={@shows_album = false}/> }
   </main>
 }
