@@ -83,18 +83,21 @@ fn flowers_path(land: [Hex]) -> Text {
 }
 
 pub view Ground(realm: Realm, family: Family, stance: Stance) {
-  live pivot = pivot_of(realm)
+  live land = realm.land
 
-  <g class="ground {family.name}" transform={stance.transform(@pivot)}>
-    <path class="grass" d={coast_path(realm.land)}/>
-    for shade in 0..3 {
-      <path
-        class="field shade-{shade}"
-        d={tiles_path(realm.land.filter(tile => (whim(tile, 3) * 3.0).floor() == F64(shade)), 0.9)}
-      />
-    }
-    <path class="flowers" d={flowers_path(realm.land)}/>
+  <g class="ground {family.name}" transform={stance.transform(pivot_of(realm))}>
+    <Fields land={@land}/>
   </g>
+}
+
+// This is a view of its own so that it isn't worked out again in each frame of a flight.
+view Fields(land: [Hex]) {
+  <path class="grass" d={coast_path(land)}/>
+  for shade in 0..3 {
+    tiles = land.filter(tile => (whim(tile, 3) * 3.0).floor() == F64(shade))
+    <path class="field shade-{shade}" d={tiles_path(tiles, 0.9)}/>
+  }
+  <path class="flowers" d={flowers_path(land)}/>
 }
 
 // Landmarks stay upright as their realm turns.
