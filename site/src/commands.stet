@@ -1,9 +1,20 @@
 // The keyboard's commands.
 import widgets/shortcuts { Command }
 import ./game
+import ./hints
 import ./rules/hex { Hex }
 
-pub type Order = west | east | north | south | turn_left | turn_right | dock | undo | cancel_drag
+pub type Order =
+  | west
+  | east
+  | north
+  | south
+  | turn_left
+  | turn_right
+  | hint
+  | dock
+  | undo
+  | cancel_drag
 
 pub const commands: List<Command<Order>> = [
   Command { id: :west, label: "Slide west", keys: "left" },
@@ -12,6 +23,7 @@ pub const commands: List<Command<Order>> = [
   Command { id: :south, label: "Slide south", keys: "down" },
   Command { id: :turn_left, label: "Turn left", keys: "q" },
   Command { id: :turn_right, label: "Turn right", keys: "e" },
+  Command { id: :hint, label: "Ask for a hint", keys: "h" },
   Command { id: :dock, label: "Dock and dance", keys: "d" },
   Command { id: :undo, label: "Undo", keys: "mod+z" },
   Command { id: :cancel_drag, label: "Cancel a drag", keys: "escape" },
@@ -29,6 +41,7 @@ pub fn hear_key(event: KeyEvent) {
     :south => game.slide(Hex { q: -zigzag, r: 1 })
     :turn_left => game.turn(-1)
     :turn_right => game.turn(1)
+    :hint => hints.ask()
     :dock => game.dock()
     :undo => game.take_back()
     :cancel_drag => game.cancel_drag()

@@ -8,7 +8,9 @@ dd { margin: 0; font: 600 1.25rem var(--font-heading); font-variant-numeric: lin
 .yours .bar span { background: #f0b01e; }
 
 .outcome { display: grid; gap: 0.5rem; }
-.outcome button { min-height: 2.7rem; }
+.outcome :global(button) { min-height: 2.7rem; }
+
+.hint { margin: 0; font-size: 0.9rem; text-align: center; text-wrap: balance; }
 
 .verdict { padding-bottom: 0.5rem; text-align: center; }
 .verdict h3 { font-size: 1.5rem; }

@@ -2,6 +2,7 @@
 import icons { Icon }
 import ./address
 import ./game
+import ./hints { HintButton }
 import ./procession
 import ./rules/verdict { judge, most_rings }
 import ./rules/wedding { Number }
@@ -30,6 +31,8 @@ pub view Score() {
       <button class="primary" disabled={not game.can_dock} on.click={game.dock()}>
         <Icon name={icons.anchor}/>"Dock and dance"
       </button>
+      <HintButton/>
+      if hints.explanation is some(text) { <p class="hint">{text}</p> }
       if game.record is some(record) {
         <button
           class="ghost"

@@ -2,6 +2,7 @@
 import icons { Icon }
 import ./camera
 import ./game
+import ./hints { Traces }
 import ./marks { Contacts, Disputes }
 import ./pointer
 import ./procession
@@ -56,6 +57,7 @@ view Realms() {
     <DanceFloor docking={docking} progress={procession.progress}/>
   } else {
     <Disputes/>
+    <Traces/>
     <Contacts/>
   }
   <Landmarks realm={@home} family={:home} stance={@moored}/>

@@ -1,6 +1,7 @@
 // Two realms that have been joined. Only a Docking can be danced on, scored or remembered.
-import ./courtship { Courtship }
+import ./courtship { Courtship, Family }
 import ./edge { Edge }
+import ./hex { Side }
 import ./seam { are_apart, are_touching, is_longest_stretch, longest_stretch }
 
 pub type Docking { pub readonly courtship: Courtship, pub readonly seam: List<Edge> }
@@ -29,3 +30,12 @@ pub fn Docking.of(courtship: Courtship) -> Docking fails Obstacle {
 
 // The score. The guests take one step for each side of a tile along the seam.
 pub fn Docking.steps(self) -> Size { @seam.size }
+
+// The seam on one realm's own chart, where it stays however that realm is turned.
+pub fn Docking.seam_on(self, family: Family) -> List<Edge> {
+  pose = @courtship.pose_of(family)
+  @seam.map(edge => Edge {
+    tile: pose.tile_at(edge.tile),
+    side: Side.all[(Int(edge.side) + 6 - pose.turn) % 6],
+  })
+}

@@ -13,3 +13,9 @@ test "realms that overlap dock only once the overlap has been shaved" {
   _ = courtship.trim_at(at(2, 0))
   expect Docking.of(courtship).steps() == 1
 }
+
+test "the seam can be traced on a turned realm's own chart" {
+  docking = Docking.of(two_bars(at(3, 1), turn: 1))
+  expect docking.seam_on(:home) == [Edge { tile: at(3, 0), side: :south_east }]
+  expect docking.seam_on(:visitor) == [Edge { tile: at(-1, 0), side: :east }]
+}

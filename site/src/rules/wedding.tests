@@ -1,3 +1,4 @@
+import ./docking { Docking }
 import ./matchmaker { best_docking }
 import ./samples { at }
 
@@ -17,4 +18,23 @@ test "every wedding opens with the realms apart, and has a long dance to find" (
 test "a number always gives the same wedding" {
   expect Wedding(7) == Wedding(7) and Wedding(7).home != Wedding(8).home
   expect couple(1) == "Rosalind & Casimir" and realm_name(1, :visitor) == "Heatherhigh"
+}
+
+// Taps a place until the family has given up its tile there, unless the realms no longer overlap.
+fn settle(edit courtship: Courtship, place: Hex, family: Family) {
+  if not courtship.overlaps().has(place) { return }
+  if courtship.trim_at(place).shaved != family { _ = courtship.trim_at(place) }
+}
+
+fn steps_by_tapping(wedding: Wedding, best: Courtship) -> Int {
+  var courtship = Courtship { ..wedding.opening(at(1, 0)), pose: best.pose }
+  for tile in best.visitor.cuts { settle(edit courtship, best.pose.place(tile), :visitor) }
+  for tile in best.home.cuts { settle(edit courtship, tile, :home) }
+  (Docking.of(courtship) catch _ { return 0 }).steps()
+}
+
+test "a player can match the page's best by tapping overlaps" (number: Number) {
+  wedding = Wedding(number)
+  best = best_docking(wedding.home, wedding.visitor)
+  expect steps_by_tapping(wedding, best.courtship) >= best.steps()
 }
