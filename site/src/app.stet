@@ -3,12 +3,14 @@ import icons { Icon }
 import ./commands { hear_key }
 import ./gallery { Gallery }
 import ./game
+import ./help { Help }
 import ./panel { Panel }
 import ./rules/wedding { couple }
 import ./stage { Stage }
 
 view Page() {
   var shows_album = false
+  var shows_help = false
 
   <main class="light" on.keydown={hear_key(event)}>
     <header>
@@ -16,6 +18,9 @@ view Page() {
       <nav>
         <button class="ghost" on.click={@shows_album = true}>
           <Icon name={icons.book_heart}/><span>"Album"</span>
+        </button>
+        <button class="ghost" on.click={@shows_help = true}>
+          <Icon name={icons.circle_question_mark}/><span>"How to play"</span>
         </button>
       </nav>
       <hgroup>
@@ -26,5 +31,6 @@ view Page() {
     <Stage/>
     <Panel/>
     if @shows_album { <Gallery on.close={@shows_album = false}/> }
+    if @shows_help { <Help on.close={@shows_help = false}/> }
   </main>
 }

@@ -8,3 +8,12 @@ test "the page opens on the first wedding, with both realms and their landmarks"
   expect tab.count(css(".ground")) == 2
   expect tab.count(css(".landmark.home")) == 3 and tab.count(css(".landmark.visitor")) == 2
 }
+
+test "the rules can be read, and keys don't reach the realms meanwhile" {
+  tab = open_tab("/")
+  tab.click("How to play")
+  expect tab.is_visible("No cut may remove a tower or an orchard, or set one adrift.")
+  tab.press("e")
+  tab.click("Back to the wedding")
+  expect tab.count(css("dialog")) == 0 and tab.is_disabled("Undo")
+}

@@ -17,3 +17,7 @@ p { margin: 0; }
 .tokens { display: flex; grid-area: 1 / 2 / 3; }
 .token { width: 1.6rem; fill: var(--land); stroke: var(--land-edge); stroke-width: 2.5; transition: fill 0.3s; }
 .token.spent { fill: transparent; stroke-dasharray: 5 5; }
+
+.primer { margin-top: auto; padding-top: 1rem; border-top: 3px double #e0c9a6; font-size: 0.9rem; }
+
+@media (max-height: 720px) { .primer { display: none; } }

@@ -1,5 +1,6 @@
 // The figures beside the sky.
 import ./game
+import ./help { Steps }
 import ./rules/courtship { Family }
 import ./rules/hex { Hex }
 import ./rules/wedding { realm_name }
@@ -13,6 +14,7 @@ pub view Panel() {
       for family in Family.all { <Allowance family={family}/> }
     </div>
     <Score/>
+    if game.is_arranging { <div class="primer"><Steps/></div> }
   </section>
 }
 
