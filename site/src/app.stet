@@ -1,5 +1,6 @@
 // Docking the Wedding Islands: fit two floating realms together, along the longest coast you can.
 import icons { Icon }
+import ./band { MusicButton }
 import ./commands { hear_key }
 import ./gallery { Gallery }
 import ./game
@@ -22,6 +23,7 @@ view Page() {
         <button class="ghost" on.click={@shows_help = true}>
           <Icon name={icons.circle_question_mark}/><span>"How to play"</span>
         </button>
+        <MusicButton/>
       </nav>
       <hgroup>
         <p>"Wedding {game.wedding.number}"</p>

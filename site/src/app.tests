@@ -17,3 +17,11 @@ test "the rules can be read, and keys don't reach the realms meanwhile" {
   tab.click("Back to the wedding")
   expect tab.count(css("dialog")) == 0 and tab.is_disabled("Undo")
 }
+
+test "the music can be turned off, and stays off" {
+  tab = open_tab("/")
+  expect tab.attribute("Music", "aria-pressed") == "true"
+  tab.click("Music")
+  tab.reload()
+  expect tab.attribute("Music", "aria-pressed") == "false"
+}
