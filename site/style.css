@@ -27,3 +27,11 @@ main {
 .panel { grid-area: panel; }
 
 h1, h2, h3 { margin: 0; font-family: var(--font-heading); }
+
+@media (max-height: 560px) {
+  main { grid-template-columns: 19rem minmax(0, 1fr); }
+}
+
+@media (max-width: 800px) and (min-height: 561px), (max-width: 560px) {
+  main { grid-template: "header" auto "stage" minmax(19rem, 1fr) "panel" auto / minmax(0, 1fr); }
+}

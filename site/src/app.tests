@@ -25,3 +25,12 @@ test "the music can be turned off, and stays off" {
   tab.reload()
   expect tab.attribute("Music", "aria-pressed") == "false"
 }
+
+test "the page fits a phone, either way up" {
+  tab = open_tab("/?wedding=12")
+  (width, height) = each((360, 700), (844, 390))
+  tab.resize(width, height)
+  dock = tab.bounding_box("Dock and dance")
+  expect not tab.overflows_horizontally(css("html")) and dock.y + dock.height <= F64(height)
+  expect not tab.bounding_box(css(".stage")).overlaps(tab.bounding_box(css(".panel")))
+}

@@ -11,7 +11,7 @@ live resting_stance = Stance {
 }
 
 live subject = match game.dance {
-  some(docking) => Frame.around(corners_along(docking.seam), 65.0)
+  some(docking) => Frame.around(corners_along(docking.seam), 65.0).at_least(300.0)
   none => both_realms(game.shown)
 }
 

@@ -13,6 +13,8 @@ a[aria-current] { box-shadow: inset 0 0 0 2px #a8365f; }
 strong { font: italic 500 1.05rem var(--font-heading); }
 .result { display: flex; align-items: center; justify-content: center; gap: 0.4rem; font-size: 0.85rem; }
 
+@media (max-width: 560px) { strong { font-size: 0.9rem; } }
+
 .portrait { width: 100%; height: 7.5rem; border-radius: var(--radius); background: linear-gradient(#a9d4f0, #fbe6dc); }
 .portrait.wed { background: linear-gradient(#16173f, #45357e 60%, #b5658a); }
 .home, .visitor { fill: var(--land); stroke: var(--land-edge); stroke-width: 4; }

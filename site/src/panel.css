@@ -21,3 +21,14 @@ p { margin: 0; }
 .primer { margin-top: auto; padding-top: 1rem; border-top: 3px double #e0c9a6; font-size: 0.9rem; }
 
 @media (max-height: 720px) { .primer { display: none; } }
+
+@media (max-width: 800px), (max-height: 560px) {
+  .panel { gap: 0.6rem; padding: 0.6rem 0.8rem 0.8rem; }
+  .families { grid-template-columns: 1fr 1fr; }
+  .family { padding: 0.35rem 0.5rem; }
+  .family h3 { font-size: 0.95rem; }
+  .family p { grid-column: 1 / 3; font-size: 0.8rem; }
+  .tokens { grid-area: 1 / 2; }
+  .token { width: 0.8rem; }
+  .primer { display: none; }
+}

@@ -19,3 +19,19 @@ dd { margin: 0; font: 600 1.25rem var(--font-heading); font-variant-numeric: lin
 .rings { display: inline-block; width: var(--rings-width, 5.5rem); }
 .rings circle { fill: none; stroke: #e3d6c3; stroke-width: 3; }
 .rings .won { stroke: #e3a312; stroke-width: 4.5; }
+
+@media (max-width: 800px), (max-height: 560px) {
+  .gauges { grid-template-columns: 1fr 1fr; }
+  .gauges > div { grid-template-columns: 1fr; gap: 0.1rem; }
+  dt { font-size: 0.8rem; }
+  dd { font-size: 1.1rem; line-height: 1.2; }
+  .bar { height: 0.4rem; }
+
+  .outcome { grid-template-columns: repeat(auto-fit, minmax(8.4rem, 1fr)); gap: 0.4rem; }
+  .outcome :global(button) { padding-inline: 0.3rem; font-size: 0.9rem; }
+  .outcome .ghost { min-height: 2rem; }
+  .verdict, .hint, .ghost { grid-column: 1 / -1; }
+  .verdict { --rings-width: 3.4rem; display: flex; flex-wrap: wrap; justify-content: center; gap: 0 0.5rem; padding: 0; }
+  .verdict h3 { font-size: 1.25rem; }
+  .verdict p { width: 100%; font-size: 0.9rem; }
+}

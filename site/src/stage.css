@@ -42,3 +42,11 @@
 
 .helm button { min-height: 2.6rem; border: 0; border-radius: 2rem; background: none; box-shadow: none; }
 .helm button:hover:enabled { background: #f6e7d6; }
+
+@media (max-width: 800px), (max-height: 560px) {
+  .stage { grid-template-rows: 3.6rem minmax(0, 1fr) auto; }
+  .herald { padding: 0.4rem 0.5rem 0; }
+  .herald p { padding: 0.35rem 0.7rem; border-radius: 0.9rem; font-size: 0.85rem; line-height: 1.3; }
+  .helm { gap: 0; margin-bottom: 0.4rem; padding: 0.1rem 0.4rem; }
+  .helm button { flex-direction: column; gap: 0; padding: 0.2rem 0.7rem; font-size: 0.72rem; }
+}

@@ -60,6 +60,10 @@ pub fn Frame.grown(self, scale: F64) -> Frame {
   Frame { low: @center().toward(@low, scale), high: @center().toward(@high, scale) }
 }
 
+pub fn Frame.at_least(self, side: F64) -> Frame {
+  @grown(max(1.0, side / max(@size().x, @size().y)))
+}
+
 pub fn Frame.holds(self, other: Frame) -> Bool {
   @low.x <= other.low.x
     and @low.y <= other.low.y
