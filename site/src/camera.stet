@@ -16,6 +16,10 @@ live subject = match game.dance {
 }
 
 var aim = @subject.grown(1.1)
+
+// What was in view when the player last pinched. Their zoom lasts until that changes.
+var pinched_subject: Frame? = none
+
 pub var frame = @aim
 pub var stance = @resting_stance
 
@@ -34,7 +38,17 @@ task take_aim {
   run while not game.is_dragging
   restart on @subject
 
+  if @pinched_subject == @subject { return }
+  @pinched_subject = none
   if not @aim.holds(@subject) or not @subject.grown(1.4).holds(@aim) { @aim = @subject.grown(1.1) }
+}
+
+// The view can be magnified up to four times, and its middle can't leave the realms.
+pub fn pinch(about: Point, scale: F64, shift: Point) {
+  next = @frame.pinched(about, scale, shift)
+  zoom = @subject.size().x / next.size().x
+  if not (0.6 <= zoom <= 4.0 and @subject.holds(Frame.around([next.center()], 0.0))) { return }
+  (@aim, @frame, @pinched_subject) = (next, next, @subject)
 }
 
 // At each new wedding, the visitor flies in from afar.

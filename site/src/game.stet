@@ -44,6 +44,10 @@ pub live dance: Docking? = match @phase {
 pub live shown = @dance?.courtship else @courtship
 
 pub live overlaps = @courtship.overlaps()
+
+// The places that a tap has most likely been aimed at: the overlaps, and the tiles given up.
+pub live spots = Set.of(@overlaps + @courtship.scars(:home) + @courtship.scars(:visitor)).keys()
+
 pub live contacts = @courtship.settled_contacts()
 pub live stretch = longest_line(@contacts)
 pub live is_dragging = @before_drag is not none

@@ -37,7 +37,9 @@ pub view Help(on.close) {
     </p>
     <h3>"Keys"</h3>
     <shortcuts.Sheet class="keys" commands={commands}/>
-    <p>"The mouse wheel turns the realm too. Tab goes to each overlap, and Enter taps it."</p>
+    <p>
+      "Tab goes to each overlap, and Enter taps it. The mouse wheel turns the realm, and two fingers zoom."
+    </p>
     <footer><button class="primary" on.click={on.close()}>"Back to the wedding"</button></footer>
   </Dialog>
 }

@@ -19,8 +19,7 @@ pub view Contacts() {
 
 // The tiles that overlap or have been given up, and the landmarks that a cut was refused for.
 pub view Disputes() {
-  live scars = Family.all.flat_map(family => game.courtship.scars(family))
-  live places = Set.of(game.overlaps + @scars).keys().sorted_by(place => (place.r, place.q))
+  live places = game.spots.sorted_by(place => (place.r, place.q))
 
   <pattern
     id="stripes"

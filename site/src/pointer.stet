@@ -5,6 +5,9 @@ import ./game
 import ./rules/hex { Hex }
 import ./scene/plane { Point, center_of, tile_under }
 
+// How far a finger may miss an overlap by, in pixels.
+const finger_reach = 20.0
+
 var pointers = gestures.Pointers.new()
 
 // The visitor moves by whole tiles. This is how far the drag has gone beyond the last of them.
@@ -16,7 +19,10 @@ pub var hovered: Hex? = none
 fn box_of(event: PointerEvent) -> Point { Point { x: event.width, y: event.height } }
 
 fn place_of(event: PointerEvent) -> Hex {
-  tile_under(camera.frame.point_at(Point { x: event.x, y: event.y }, box_of(event)))
+  point = camera.frame.point_at(Point { x: event.x, y: event.y }, box_of(event))
+  reach = if event.touch { finger_reach * camera.frame.units_per_pixel(box_of(event)) } else { 0.0 }
+  near = game.spots.filter(spot => (center_of(spot) - point).length() < reach)
+  near.min_by(spot => (center_of(spot) - point).length()) else tile_under(point)
 }
 
 pub fn press(event: PointerEvent) {
@@ -26,13 +32,23 @@ pub fn press(event: PointerEvent) {
   game.pick_up()
 }
 
-// A drag steers the visitor from anywhere, so that a finger needn't hide the coast.
 pub fn move(event: PointerEvent) {
   @hovered = if event.touch or game.is_dragging { none } else { place_of(event) }
   motion = @pointers.move(event) else return
-  if not game.is_dragging { return }
+  shift = Point { x: motion.dx, y: motion.dy } * camera.frame.units_per_pixel(box_of(event))
+  if motion.pointer_count > 1 {
+    // The first finger of a pinch looked like a drag.
+    game.cancel_drag()
+    about = camera.frame.point_at(Point { x: motion.x, y: motion.y }, box_of(event))
+    camera.pinch(about, motion.scale, shift)
+  } else if game.is_dragging {
+    steer(shift)
+  }
+}
 
-  @slack += Point { x: motion.dx, y: motion.dy } * camera.frame.units_per_pixel(box_of(event))
+// A drag steers the visitor from anywhere, so that a finger needn't hide the coast.
+fn steer(shift: Point) {
+  @slack += shift
   step = tile_under(@slack)
   @slack -= center_of(step)
   game.slide(step)

@@ -1,5 +1,5 @@
 import test_tabs { css, open_tab }
-import ./player { point_at, press_keys, visitor_stance }
+import ./player { numbers_of, point_at, press_keys, visitor_stance }
 
 with test_tabs
 
@@ -68,4 +68,21 @@ test "a touch that's interrupted puts the visitor back" {
   expect visitor_stance(tab) == (6, 3, 120.0)
   tab.cancel_touch()
   expect visitor_stance(tab) == (8, 3, 120.0) and tab.is_disabled("Undo")
+}
+
+test "a pinch zooms without steering, until the visitor next moves" {
+  tab = open_tab("/")
+  expect visitor_stance(tab) == (8, 3, 120.0)
+  wide = numbers_of(tab, ".realms", "viewBox")[2]
+  tab.finger_down(css(".realms"), 150.0, 90.0)
+  tab.finger_down(css(".realms"), 250.0, 90.0, finger: 2)
+  tab.finger_move(css(".realms"), 50.0, 90.0)
+  tab.finger_up()
+  tab.finger_up(finger: 2)
+  expect visitor_stance(tab) == (8, 3, 120.0)
+  expect numbers_of(tab, ".realms", "viewBox")[2] < wide * 0.75
+
+  tab.press("right")
+  expect visitor_stance(tab) == (9, 3, 120.0)
+  expect numbers_of(tab, ".realms", "viewBox")[2] > wide * 0.9
 }

@@ -1,4 +1,4 @@
-import test_tabs { css, open_tab }
+import test_tabs { css, open_tab, wait }
 import ./player { allowances, ends_of, fly_to_the_fit, herald, tap_at }
 
 with test_tabs
@@ -72,4 +72,16 @@ test "all the land can be restored at once, and that can be undone" {
   expect allowances(tab) == untouched and tab.count(css(".overlap")) == 2
   tab.press("ctrl+z")
   expect tab.count(css(".scar")) == 2
+}
+
+test "a finger that just misses a small overlap still shaves it" {
+  tab = open_tab("/")
+  fly_to_the_fit(tab)
+  tab.resize(320, 600)
+  wait(2s)
+
+  // The overlap's center is at (138.6, 60), and its eastern side at 155.9.
+  tab.finger_down(css(".realms"), 159.0, 60.0)
+  tab.finger_up()
+  expect tab.count(css(".overlap")) == 1
 }

@@ -54,10 +54,18 @@ pub fn Frame.size(self) -> Point { @high - @low }
 
 pub fn Frame.view_box(self) -> Text { "{@low.svg()} {@size().svg()}" }
 
-fn Frame.center(self) -> Point { @low.toward(@high, 0.5) }
+pub fn Frame.center(self) -> Point { @low.toward(@high, 0.5) }
 
 pub fn Frame.grown(self, scale: F64) -> Frame {
   Frame { low: @center().toward(@low, scale), high: @center().toward(@high, scale) }
+}
+
+// Magnifies the view about one point, which stays where it is, and then moves the picture.
+pub fn Frame.pinched(self, about: Point, scale: F64, shift: Point) -> Frame {
+  Frame {
+    low: about.toward(@low, 1.0 / scale) - shift,
+    high: about.toward(@high, 1.0 / scale) - shift,
+  }
 }
 
 pub fn Frame.at_least(self, side: F64) -> Frame {
