@@ -85,3 +85,13 @@ test "a finger that just misses a small overlap still shaves it" {
   tab.finger_up()
   expect tab.count(css(".overlap")) == 1
 }
+
+test "a fit isn't called hopeless just because the allowance was spent elsewhere" {
+  tab = open_tab("/")
+  tap_at(tab, 1, 0)
+  fly_to_the_fit(tab)
+  expect herald(tab)
+    == "2 tiles overlap. To pay for that, first restore the land that was shaved elsewhere."
+  tap_at(tab, 1, 0)
+  expect herald(tab).starts_with("Applemere has its land back. 2 tiles overlap. Tap")
+}

@@ -36,8 +36,10 @@ pub fn advice(number: Number, courtship: Courtship, stretch: Int) -> Text {
   overlaps = courtship.overlaps().size
   spare = courtship.home.allowance_left() + courtship.visitor.allowance_left()
   overlap = overlaps.with_noun("tile overlaps", "tiles overlap")
-  if overlaps > spare {
+  if overlaps > spare + courtship.idle_scars() {
     "{overlap}, which is more than the families can spare. Try another fit."
+  } else if overlaps > spare {
+    "{overlap}. To pay for that, first restore the land that was shaved elsewhere."
   } else if overlaps > 0 {
     "{overlap}. Tap a striped tile to shave it, and again to have the other family give it up."
   } else if stretch > 0 {

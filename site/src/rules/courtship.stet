@@ -38,6 +38,13 @@ pub fn Courtship.scars(self, family: Family) -> List<Hex> {
   @realm(family).lost().map(tile => @pose_of(family).place(tile))
 }
 
+// How many tiles have been given up that wouldn't overlap anything, as the realms lie now.
+pub fn Courtship.idle_scars(self) -> Int {
+  visiting = @visiting_land()
+  @scars(:home).count(place => not visiting.has(place))
+    + @scars(:visitor).count(place => not @home.land.has(place))
+}
+
 // The fewest sides to cross from one realm to the other. It's 1 if they touch, and 0 if they
 // overlap.
 pub fn Courtship.gap(self) -> Int {
