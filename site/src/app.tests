@@ -1,4 +1,5 @@
 import test_tabs { css, open_tab }
+import ./player { make_the_match }
 
 with test_tabs
 
@@ -33,4 +34,12 @@ test "the page fits a phone, either way up" {
   dock = tab.bounding_box("Dock and dance")
   expect not tab.overflows_horizontally(css("html")) and dock.y + dock.height <= F64(height)
   expect not tab.bounding_box(css(".stage")).overlaps(tab.bounding_box(css(".panel")))
+}
+
+test "nothing that's clicked at random breaks the page" {
+  set_time_limit(120s)
+  tab = open_tab("/")
+  tab.set_frame_rate(10)
+  make_the_match(tab)
+  tab.run_random_steps(60)
 }

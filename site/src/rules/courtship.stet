@@ -106,5 +106,9 @@ pub fn Courtship.trim_at(edit self, place: Hex) -> Outcome {
 }
 
 pub fn Courtship.restore_all(edit self) {
-  for family in Family.all { @realm(family) = Realm(@realm(family).chart) }
+  claim @home.chart == old @home.chart and @visitor.chart == old @visitor.chart
+  claim @home.land == @home.chart.land and @visitor.land == @visitor.chart.land
+
+  @home = Realm(@home.chart)
+  @visitor = Realm(@visitor.chart)
 }

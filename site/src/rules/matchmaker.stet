@@ -14,11 +14,12 @@ import ./seam { contacts }
 data Prospect { pose: Pose, overlaps: Int = 0, contacts: Int = 0 }
 
 pub fn best_docking(home: Chart, visitor: Chart) -> Docking {
+  var courtship = Courtship { home: Realm(home), visitor: Realm(visitor), pose: Pose {} }
   var best: Docking? = none
   for prospect in prospects(home, visitor) {
     steps = best?.steps() else 0
     if prospect.contacts <= steps { break }
-    courtship = Courtship { home: Realm(home), visitor: Realm(visitor), pose: prospect.pose }
+    courtship.pose = prospect.pose
     if best_trimming(courtship, steps) is some(better) { best = better }
   }
 

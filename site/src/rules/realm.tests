@@ -1,5 +1,6 @@
 import ./hex { touch }
 import ./samples { at, realm_of }
+import ./wedding { Wedding }
 
 // The orchard hangs from (3, 1), and (0, 4) hangs from (0, 3). Only (1, 1) is inland.
 fn sample(allowance: Size) -> Realm {
@@ -85,7 +86,7 @@ fn model_cut(chart: Chart, land: [Hex], tile: Hex) -> Set<Hex>? {
 }
 
 test "a cut is refused only when a slow model refuses it" (picks: List<u8>, allowance: u8) {
-  var realm = sample(allowance % 10)
+  var realm = each(sample(allowance % 10), Realm(Wedding(7).visitor))
   for pick in picks {
     tile = realm.chart.land[pick % realm.chart.land.size]
     expected = model_cut(realm.chart, realm.land, tile)

@@ -45,7 +45,7 @@ pub view Dancers(docking: Docking, progress: F64) {
   }
 }
 
-// The couple lead, and the two families take turns behind them.
+// The first two are the couple, crowned and in white.
 view Dancer(place: Int) {
   <g
     class="figure dress-{place % 6} skin-{place % 5}"
