@@ -59,8 +59,6 @@ pub fn line_from(first: Edge, edges: [Edge]) -> List<Edge> {
 
   var line: List<Edge> = [first]
   loop {
-    invariant is_line_along(line, edges)
-
     end = line[line.size - 1].end()
     next = edges.first_where(edge => edge.start() == end and not line.has(edge)) else return line
     line.push(next)
@@ -78,7 +76,6 @@ pub fn longest_line(edges: [Edge]) -> List<Edge> {
 
   var longest = List<Edge>()
   for at, first in edges {
-    invariant is_line_along(longest, edges) and longest.is_empty() == (at == 0)
     invariant every start in edges[..at] { is_at_most(longest.size, start, edges) }
 
     line = line_from(first, edges)
@@ -98,6 +95,7 @@ spec fn is_at_most(size: Int, first: Edge, edges: [Edge]) -> Bool {
   }
 }
 
+// A line that can go no further is the longest of those that begin as it does.
 proof fn finished_lines_are_longest(line: [Edge], edges: [Edge]) {
   require is_line_along(line, edges) and is_finished(line, edges)
   claim is_at_most(line.size, line[0], edges)

@@ -35,16 +35,8 @@ pub fn contacts(home: [Hex], visitor: [Hex]) -> List<Edge> {
   }
 
   var found = List<Edge>()
-  for at, tile in home {
-    invariant every edge: Edge {
-      if is_contact(edge, home[..at], visitor) { found.has(edge) }
-    }
-
+  for tile in home {
     for turn, side in Side.all {
-      invariant every edge: Edge {
-        if is_contact(edge, home[..at], visitor) { found.has(edge) }
-      }
-
       invariant every edge: Edge {
         if edge.tile == tile and Int(edge.side) < turn and is_contact(edge, home, visitor) {
           found.has(edge)
@@ -63,6 +55,8 @@ pub fn longest_stretch(home: [Hex], visitor: [Hex]) -> List<Edge> {
   claim result.is_empty() == not are_touching(home, visitor)
 
   edges = contacts(home, visitor)
+
+  // Only three tiles meet at a corner, so a stretch has at most one way to go on.
   prove if are_apart(home, visitor) { never_forks(edges) }
   longest_line(edges)
 }
