@@ -38,3 +38,11 @@ test "a player can match the page's best by tapping overlaps" (number: Number) {
   best = best_docking(wedding.home, wedding.visitor)
   expect steps_by_tapping(wedding, best.courtship) >= best.steps()
 }
+
+// These figures came from the search. If they change, saved albums and shared links no longer
+// match.
+test "the first season stays as it was published" {
+  weddings = List.filled_by(season_length, i => Wedding(Number(i + 1)))
+  expect weddings.map(wedding => best_docking(wedding.home, wedding.visitor).steps())
+    == [17, 23, 27, 23, 32, 32, 29, 26, 37, 32, 36, 32]
+}
