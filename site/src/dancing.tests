@@ -37,10 +37,11 @@ test "the guests dance the whole seam, and then it's compared with the page's be
 test "only the longest stretch is danced on" {
   tab = open_tab("/")
   make_a_poor_match(tab)
+  expect herald(tab) == "The coasts meet for 3 steps. Dock here, or look for a longer seam."
   dock_and_skip(tab)
   expect gauges(tab) == ["3 steps", "17 steps"] and tab.count(css(".dancer")) == 3
   expect tab.texts(css(".verdict p"))
-    == ["That's 14 steps short of the page's best. A second ring takes 14."]
+    == ["Your dance is 14 steps short of the page's best. A second ring takes 14."]
   expect tab.is_visible(role(:img, "1 of 3 rings")) and tab.count(css(".firework")) == 0
 }
 

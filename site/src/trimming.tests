@@ -19,7 +19,7 @@ test "overlaps are striped, and shaving them joins the seam up" {
   tap_at(tab, 3, 2)
   expect herald(tab)
     == "Applemere will never give up its orchard. Heatherhigh gives up 1 tile. "
-      + "The coasts meet for 17 steps. Dock here, or look for a longer seam."
+      + "The coasts meet for 17 steps, and the page found nothing longer. Time to dock!"
   expect tab.count(css(".overlap")) == 0
   expect tab.attribute(css(".scar.visitor"), "transform") == "translate(138.6 60.0)"
 

@@ -31,8 +31,9 @@ fn refusal(number: Number, objection: Objection) -> Text {
   }
 }
 
-// What to do next. `stretch` is the length of the longest stretch of contact.
-pub fn advice(number: Number, courtship: Courtship, stretch: Int) -> Text {
+// What to do next. `stretch` is the length of the longest stretch of contact, and `best` is the
+// page's.
+pub fn advice(number: Number, courtship: Courtship, stretch: Int, best: Int) -> Text {
   overlaps = courtship.overlaps().size
   spare = courtship.home.allowance_left() + courtship.visitor.allowance_left()
   overlap = overlaps.with_noun("tile overlaps", "tiles overlap")
@@ -42,6 +43,8 @@ pub fn advice(number: Number, courtship: Courtship, stretch: Int) -> Text {
     "{overlap}. To pay for that, first restore the land that was shaved elsewhere."
   } else if overlaps > 0 {
     "{overlap}. Tap a striped tile to shave it, and again to have the other family give it up."
+  } else if stretch >= best {
+    "The coasts meet for {steps(stretch)}, and the page found nothing longer. Time to dock!"
   } else if stretch > 0 {
     "The coasts meet for {steps(stretch)}. Dock here, or look for a longer seam."
   } else {
@@ -61,7 +64,7 @@ pub fn comparison(length: Size, best: Size) -> Text {
   if length > best { return "You beat the page's best by {steps(length - best)}." }
   if length == best { return "The page found no longer seam than yours." }
 
-  short = "That's {steps(best - length)} short of the page's best."
+  short = "Your dance is {steps(best - length)} short of the page's best."
   if length >= splendid_from(best) {
     short
   } else {

@@ -11,6 +11,7 @@ test "land that falls with a cut is mentioned, whether or not it can be paid for
 test "a dance is compared with the page's best in words" {
   expect comparison(18, 17) == "You beat the page's best by 1 step."
   expect comparison(17, 17) == "The page found no longer seam than yours."
-  expect comparison(14, 17) == "That's 3 steps short of the page's best."
-  expect comparison(13, 17) == "That's 4 steps short of the page's best. A second ring takes 14."
+  expect comparison(14, 17) == "Your dance is 3 steps short of the page's best."
+  expect comparison(13, 17)
+    == "Your dance is 4 steps short of the page's best. A second ring takes 14."
 }
