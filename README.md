@@ -66,7 +66,7 @@ These hold for any realms and any sequence of moves, for calls that return. The 
 | app, stage, marks, panel, score, hints, gallery, help, band | Its views |
 | commands, words | The keys, and the sentences |
 
-A wedding is grown from its number, so a change to `wilds` or to a recipe changes the weddings that people have saved and shared. A test notices that.
+A wedding is grown from its number, so a change to `wilds` or to a recipe changes the weddings that people have saved and shared. A test pins the first twelve.
 
 The page uses Stet's look, icons, dialog, shortcuts, gestures and undo. It leaves out three parts that might have fitted:
 
