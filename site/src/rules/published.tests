@@ -1,9 +1,7 @@
-// People have saved and shared weddings by number, so what a number grows into must never change.
-// If a test here fails, mend the code. New figures would spoil those albums and links.
 import codec
 import sha256
 import ./chart { Chart }
-import ./wedding { Number, Wedding, last_number, season_length }
+import ./wedding { Wedding, season_length }
 
 // All that a player can tell about a realm. The order in which its land is listed is left out.
 fn survey(chart: Chart) -> Text {
@@ -36,6 +34,8 @@ const fingerprints = """
   646bd9fc fbaaade5 e37d218b 24f6211c 501a07e3 fcc24b59 d7f5f788 af75bfa7 884f7d17 339d187d
   """
 
+// People have saved and shared weddings by number. If this fails, mend the code, since new
+// fingerprints would spoil their albums and links.
 test "every wedding keeps its land, its landmarks and its allowances" {
   set_time_limit(120s)
   season = each(1..=last_number / season_length)

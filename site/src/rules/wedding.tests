@@ -1,5 +1,6 @@
 import ./docking { Docking }
 import ./matchmaker { best_docking }
+import ./published { best_steps }
 import ./samples { at }
 
 test "the first wedding docks as it's drawn, once each family gives a tile" {
@@ -9,10 +10,11 @@ test "the first wedding docks as it's drawn, once each family gives a tile" {
   expect best.courtship.scars(:home) == [at(1, 4)] and best.courtship.scars(:visitor) == [at(3, 2)]
 }
 
-test "every wedding opens with the realms apart, and has a long dance to find" (number: Number) {
-  wedding = Wedding(number)
+test "every wedding opens with the realms apart, and has a long dance to find" {
+  set_time_limit(2m)
+  wedding = Wedding(each(1..=last_number))
   expect wedding.opening(at(1, 0)).gap() == 3 and wedding.opening(at(-1, 2)).gap() >= 3
-  expect best_docking(wedding.home, wedding.visitor).steps() >= recipe(number).seam
+  expect best_steps(wedding.number) >= recipe(wedding.number).seam
 }
 
 test "a number always gives the same wedding" {
@@ -33,9 +35,11 @@ fn steps_by_tapping(wedding: Wedding, best: Courtship) -> Int {
   (Docking.of(courtship) catch _ { return 0 }).steps()
 }
 
-test "a player can match the page's best by tapping overlaps" (number: Number) {
-  wedding = Wedding(number)
+test "every wedding's best is as published, and a player can match it by tapping overlaps" {
+  set_time_limit(10m)
+  wedding = Wedding(each(1..=last_number))
   best = best_docking(wedding.home, wedding.visitor)
+  expect best.steps() == best_steps(wedding.number)
   expect steps_by_tapping(wedding, best.courtship) >= best.steps()
 }
 
