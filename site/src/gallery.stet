@@ -6,6 +6,7 @@ import ./keepsakes
 import ./rules/courtship { Courtship }
 import ./rules/edge { Edge }
 import ./rules/hex { Hex }
+import ./rules/published { best_steps }
 import ./rules/verdict { judge }
 import ./rules/wedding { Number, Wedding, couple, last_number, season_length }
 import ./scene/paths { coast_path, line_path }
@@ -52,8 +53,8 @@ pub view Gallery(on.close) {
 
 view Card(number: Number, on.choose) {
   live wedding = Wedding(number)
-  live keepsake = keepsakes.album.keepsakes.get(number)
-  live docking = @keepsake?.replayed(@wedding)
+  live docking = keepsakes.album.dance_at(@wedding)
+  live best = best_steps(number)
 
   <a
     href="?wedding={number}"
@@ -66,9 +67,9 @@ view Card(number: Number, on.choose) {
     />
     <strong>"{number}. {couple(number)}"</strong>
     <span class="result">
-      if @keepsake is some(kept) {
-        <Rings count={judge(kept.steps, kept.best).rings}/>
-        "{kept.steps} of {words.steps(kept.best)}"
+      if @docking is some(docking) {
+        <Rings count={judge(docking.steps(), @best).rings}/>
+        "{docking.steps()} of {words.steps(@best)}"
       } else {
         "Not yet wed"
       }

@@ -1,7 +1,9 @@
-import test_tabs { css, open_tab }
-import ./player { make_a_poor_match }
+import test_tabs { BrowserTab, css, open_tab }
+import ./player { make_a_poor_match, make_the_match }
 
 with test_tabs
+
+const album_key = "wedding-islands.album"
 
 test "the album shows each wedding's dance, and opens the one that's chosen" {
   tab = open_tab("/")
@@ -25,4 +27,50 @@ test "the album opens at the season in play, and stops at the first and the last
   tab.visit("/?wedding=1200")
   tab.click("Album")
   expect tab.is_visible("Season 100") and tab.is_disabled("Later season")
+}
+
+// Changes the saved album by hand, and reloads the page.
+fn tamper(tab: BrowserTab, from: Str, to: Str) {
+  saved = tab.stored(:local, album_key) else panic("nothing was saved")
+  expect saved.contains(from)
+  tab.store(:local, album_key, saved.replace(from, to))
+  tab.reload()
+}
+
+test "saved steps that the moves don't bear out aren't shown, and don't keep out a true dance" {
+  tab = open_tab("/")
+  make_a_poor_match(tab)
+  tab.click("Dock and dance")
+  tamper(tab, `"steps":3`, `"steps":99`)
+  tab.click("Album")
+  expect tab.texts(css(".result"))[0] == "Not yet wed" and tab.count(css(".gallery .won")) == 0
+  tab.click("Close")
+
+  make_the_match(tab)
+  tab.click("Dock and dance")
+  tab.reload()
+  expect tab.is_visible("Back to my best, of 17 steps")
+  tab.click("Album")
+  expect tab.texts(css(".result"))[0] == "17 of 17 steps" and tab.count(css(".gallery .won")) == 3
+}
+
+test "lowering the page's best in the saved album wins no rings" {
+  tab = open_tab("/")
+  make_a_poor_match(tab)
+  tab.click("Dock and dance")
+  tamper(tab, `"best":17`, `"best":3`)
+  tab.click("Album")
+  expect tab.texts(css(".result"))[0] == "3 of 17 steps" and tab.count(css(".gallery .won")) == 1
+}
+
+test "a dance that the page's first version saved at the last wedding is still there" {
+  tab = open_tab("/?wedding=1200")
+  saved = `{"keepsakes":[[1200,{"steps":34,"best":34,"pose":{"turn":0,"at":{"q":0,"r":0}},`
+    + `"home_cuts":[{"q":5,"r":-2},{"q":5,"r":0},{"q":3,"r":-6},{"q":0,"r":3}],`
+    + `"visitor_cuts":[{"q":6,"r":-1},{"q":3,"r":-2},{"q":3,"r":0},{"q":3,"r":-5}]}]]}`
+  tab.store(:local, album_key, saved)
+  tab.reload()
+  expect tab.is_visible("Back to my best, of 34 steps")
+  tab.click("Album")
+  expect tab.texts(css(".result")) == List<Text>.filled(11, "Not yet wed") + ["34 of 34 steps"]
 }

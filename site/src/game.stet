@@ -2,7 +2,6 @@
 import extra/undo
 import ./address
 import ./keepsakes
-import ./rules/album { Keepsake }
 import ./rules/courtship { Courtship, Outcome }
 import ./rules/docking { Docking }
 import ./rules/edge { longest_line }
@@ -31,7 +30,7 @@ pub var outcome = Outcome {}
 pub live best = best_docking(@wedding.home, @wedding.visitor)
 
 // The player's longest dance at this wedding.
-pub live record = keepsakes.album.keepsakes.get(@wedding.number)?.replayed(@wedding)
+pub live record = keepsakes.album.dance_at(@wedding)
 
 // The docking that the guests are dancing on.
 pub live dance: Docking? = match @phase {
@@ -131,7 +130,7 @@ pub fn dock() {
   if not @is_arranging { return }
   docking = Docking.of(@courtship) catch _ { return }
   put_down()
-  keepsakes.remember(@wedding.number, Keepsake.of(docking, @best.steps()))
+  keepsakes.remember(@wedding, docking)
   @outcome = Outcome {}
   @phase = :docked(docking)
 }

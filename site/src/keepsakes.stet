@@ -1,11 +1,12 @@
 // The album, as it's saved in this browser.
 import storage
-import ./rules/album { Album, Keepsake }
-import ./rules/wedding { Number }
+import ./rules/album { Album }
+import ./rules/docking { Docking }
+import ./rules/wedding { Wedding }
 
-live saved = storage.slot("wedding-islands.album", Album {})
+live saved = storage.slot("wedding-islands.album", Album())
 pub live album = @saved.value
 
-pub fn remember(number: Number, keepsake: Keepsake) {
-  @saved.change(it => it.remember(number, keepsake))
+pub fn remember(wedding: Wedding, docking: Docking) {
+  @saved.change(it => it.remember(wedding, docking))
 }

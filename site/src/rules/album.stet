@@ -3,25 +3,26 @@ import json { Json }
 import ./courtship { Courtship }
 import ./docking { Docking }
 import ./hex { Hex, Pose }
+import ./published { best_steps }
 import ./realm { Realm }
 import ./wedding { Number, Wedding }
 
 // A docking is kept as the moves that made it, so it goes through the rules again when it's read.
 pub data Keepsake is Json {
   steps: Size,
-  best: Size,  // The page's best, which takes a while to find again.
+  best: Size,  // Never read, but the page's first version can't open an album without it.
   pose: Pose,
   home_cuts: List<Hex>,
   visitor_cuts: List<Hex>,
 }
 
-pub fn Keepsake.of(docking: Docking, best: Size) -> Keepsake {
+fn Keepsake.of(docking: Docking, best: Size) -> Keepsake {
   Courtship { home, visitor, pose } = docking.courtship
   Keepsake { steps: docking.steps(), best, pose, home_cuts: home.cuts, visitor_cuts: visitor.cuts }
 }
 
 // Returns none if the moves don't lead to the dance that was saved, as when they've been edited.
-pub fn Keepsake.replayed(self, wedding: Wedding) -> Docking? {
+fn Keepsake.replayed(self, wedding: Wedding) -> Docking? {
   if not (-999 <= @pose.at.q <= 999 and -999 <= @pose.at.r <= 999) { return none }
   docking = Docking.of(Courtship {
     home: Realm.with_cuts(wedding.home, @home_cuts),
@@ -34,20 +35,32 @@ pub fn Keepsake.replayed(self, wedding: Wedding) -> Docking? {
   if docking.steps() == @steps { docking } else { none }
 }
 
-pub data Album is Json { keepsakes: Map<Number, Keepsake> = Map() }
+// What's saved may have been edited, so it's private, and a dance only comes out by being replayed.
+pub type Album { keepsakes: Map<Number, Keepsake> = Map() }
+pub Album is Json
 
-pub fn Album.steps_at(self, number: Number) -> Size { @keepsakes.get(number)?.steps else 0 }
+pub fn Album.new() -> Album { Album {} }
 
-pub fn Album.remember(edit self, number: Number, keepsake: Keepsake) {
-  claim @steps_at(number) == max(old @steps_at(number), keepsake.steps)
-  claim every other: Number {
-    other == number or @keepsakes.get(other) == (old @keepsakes).get(other)
-  }
-
-  if keepsake.steps > @steps_at(number) { @keepsakes[number] = keepsake }
+pub fn Album.dance_at(self, wedding: Wedding) -> Docking? {
+  @keepsakes.get(wedding.number)?.replayed(wedding)
 }
 
-// The first wedding that hasn't had a dance.
+fn Album.steps_at(self, wedding: Wedding) -> Size { @dance_at(wedding)?.steps() else 0 }
+
+pub fn Album.remember(edit self, wedding: Wedding, docking: Docking) {
+  spec offered = Keepsake.of(docking, best_steps(wedding.number)).replayed(wedding)?.steps() else 0
+  claim @steps_at(wedding) == max(old @steps_at(wedding), offered)
+  claim every other: Number {
+    other == wedding.number or @keepsakes.get(other) == (old @keepsakes).get(other)
+  }
+
+  keepsake = Keepsake.of(docking, best_steps(wedding.number))
+  if docking.steps() > @steps_at(wedding) and keepsake.replayed(wedding) is not none {
+    @keepsakes[wedding.number] = keepsake
+  }
+}
+
+// The first wedding that has nothing saved. Replaying them all would hold up the page's opening.
 pub fn Album.next_to_play(self) -> Number {
   var number: Number = 1
   while @keepsakes.has(number) { number = Number.of(number + 1) else break }
