@@ -16,6 +16,32 @@ pub spec fn has_all_beside(piece: [Hex], tile: Hex, land: [Hex]) -> Bool {
   }
 }
 
+pub spec fn is_within(part: [Hex], land: [Hex]) -> Bool {
+  every tile in part { land.has(tile) }
+}
+
+// Nothing else of the land touches the piece.
+pub spec fn is_whole_piece(piece: [Hex], land: [Hex]) -> Bool {
+  every tile in piece { has_all_beside(piece, tile, land) }
+}
+
+// Land that's in one piece lies either all inside a whole piece or all outside it.
+pub proof fn joined_land_stays_together(joined: [Hex], piece: [Hex], land: [Hex], shared: Hex) {
+  require is_one_piece(joined) and is_within(joined, land) and is_whole_piece(piece, land)
+  require joined.has(shared) and piece.has(shared)
+  claim is_within(joined, piece)
+
+  tiles_follow_the_first(joined, piece, land, joined.size - 1)
+}
+
+proof fn tiles_follow_the_first(joined: [Hex], piece: [Hex], land: [Hex], last: Int) {
+  require is_one_piece(joined) and is_within(joined, land) and is_whole_piece(piece, land)
+  require 0 <= last < joined.size
+  claim every i in 0..=last { piece.has(joined[i]) == piece.has(joined[0]) }
+
+  if last > 0 { tiles_follow_the_first(joined, piece, land, last - 1) }
+}
+
 // All the land that one can walk to from `start`, nearest first.
 pub fn piece_around(start: Hex, land: [Hex]) -> List<Hex> {
   claim result.first() == start
@@ -44,8 +70,18 @@ pub fn piece_around(start: Hex, land: [Hex]) -> List<Hex> {
   piece
 }
 
-// Whether the tile has open sky on any side.
+// There's no land across this side of the tile.
+pub spec fn is_open(tile: Hex, side: Side, land: [Hex]) -> Bool {
+  every other in land { other.q != tile.q + side.q or other.r != tile.r + side.r }
+}
+
+pub spec fn faces_the_sky(tile: Hex, land: [Hex]) -> Bool {
+  any side: Side { is_open(tile, side, land) }
+}
+
 pub fn is_coast(tile: Hex, land: [Hex]) -> Bool {
+  claim result == faces_the_sky(tile, land)
+
   Side.all.any(side => not land.has(tile.across(side)))
 }
 

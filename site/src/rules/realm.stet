@@ -1,7 +1,10 @@
 // One family's realm, and what may be shaved from it.
 import ./chart { Chart, Landmark }
 import ./hex { Hex }
-import ./land { has_all_beside, is_coast, is_one_piece, piece_around }
+import ./land {
+  faces_the_sky, has_all_beside, is_coast, is_one_piece, is_within, joined_land_stays_together,
+  piece_around,
+}
 
 pub type Realm {
   pub readonly chart: Chart,
@@ -38,8 +41,23 @@ pub fn Realm.allowance_left(self) -> Int {
   @chart.allowance - @lost().size
 }
 
+// The family would be content to be left with this land.
+spec fn is_enough(kept: [Hex], chart: Chart) -> Bool {
+  is_one_piece(kept)
+    and (every landmark in chart.landmarks { kept.has(landmark.tile) })
+    and chart.land.count(tile => not kept.has(tile)) <= chart.allowance
+}
+
+// The tile is on the coast, and there's some way for the family to do without it.
+pub spec fn Realm.can_spare(self, tile: Hex) -> Bool {
+  @land.has(tile) and faces_the_sky(tile, @land) and any kept: List<Hex> {
+    is_within(kept, @land) and not kept.has(tile) and is_enough(kept, @chart)
+  }
+}
+
 // Shaves one tile from the coast. Any plain land that hung from it falls too, and is counted.
 pub fn Realm.shave(edit self, tile: Hex) fails Refusal {
+  claim succeeds == (old self).can_spare(tile)
   claim @chart == old @chart
   claim if fails { identical(self, old self) } else { not @land.has(tile) }
   claim every kept in @land { (old @land).has(kept) }
@@ -55,6 +73,17 @@ pub fn Realm.shave(edit self, tile: Hex) fails Refusal {
   if not is_coast(tile, @land) { fail Refusal.inland }
 
   rest = piece_around(@chart.seat(), @land.filter(other => other != tile))
+  prove every kept: List<Hex> {
+    if is_within(kept, @land)
+        and not kept.has(tile)
+        and is_one_piece(kept)
+        and kept.has(@chart.seat()) {
+      is_within(kept, rest)
+    }
+  } by {
+    joined_land_stays_together(kept, rest, others, @chart.seat())
+  }
+
   if @chart.landmarks.first_where(landmark => not rest.has(landmark.tile)) is some(landmark) {
     fail Refusal.detaches(landmark)
   }
