@@ -1,6 +1,6 @@
 // A realm as it was surveyed, before anything was shaved from it.
 import ./hex { Hex }
-import ./land { is_one_piece, piece_around }
+import ./land { has_no_repeats, is_one_piece, piece_around }
 
 pub type Kind = tower | orchard
 pub data Landmark { key tile: Hex, kind: Kind }
@@ -10,7 +10,7 @@ pub type Chart {
   pub readonly landmarks: List<Landmark>,
   pub readonly allowance: Size,  // How many tiles the family will give up.
 }
-  claim is_one_piece(@land)
+  claim is_one_piece(@land) and has_no_repeats(@land)
   claim not @landmarks.is_empty()
   claim every landmark in @landmarks { @land.has(landmark.tile) }
 

@@ -16,8 +16,20 @@ pub spec fn has_all_beside(piece: [Hex], tile: Hex, land: [Hex]) -> Bool {
   }
 }
 
+pub spec fn has_no_repeats(tiles: [Hex]) -> Bool { tiles.all_distinct(tile => tile) }
+
 pub spec fn is_within(part: [Hex], land: [Hex]) -> Bool {
   every tile in part { land.has(tile) }
+}
+
+// The tiles that a part lacks are as many as the difference in size.
+pub proof fn missing_tiles_add_up(part: [Hex], land: [Hex]) {
+  require has_no_repeats(part) and has_no_repeats(land) and is_within(part, land)
+  claim land.count(tile => not part.has(tile)) == land.size - part.size
+
+  spec shared = land.filter(tile => part.has(tile))
+  pigeonhole(part, tile => tile, shared)
+  pigeonhole(shared, tile => tile, part)
 }
 
 // Nothing else of the land touches the piece.
@@ -46,7 +58,7 @@ proof fn tiles_follow_the_first(joined: [Hex], piece: [Hex], land: [Hex], last: 
 pub fn piece_around(start: Hex, land: [Hex]) -> List<Hex> {
   claim result.first() == start
   claim every tile in result { tile == start or land.has(tile) }
-  claim is_one_piece(result)
+  claim is_one_piece(result) and has_no_repeats(result)
   claim every tile in result { has_all_beside(result, tile, land) }
 
   var piece: List<Hex> = [start], visited = 0

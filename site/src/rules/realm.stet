@@ -2,8 +2,8 @@
 import ./chart { Chart, Landmark }
 import ./hex { Hex }
 import ./land {
-  faces_the_sky, has_all_beside, is_coast, is_one_piece, is_within, joined_land_stays_together,
-  piece_around,
+  faces_the_sky, has_all_beside, has_no_repeats, missing_tiles_add_up, is_coast, is_one_piece,
+  is_within, joined_land_stays_together, piece_around,
 }
 
 pub type Realm {
@@ -13,7 +13,7 @@ pub type Realm {
 }
   // No landmark is ever removed, or detached from the rest of the realm.
   claim every landmark in @chart.landmarks { @land.has(landmark.tile) }
-  claim is_one_piece(@land)
+  claim is_one_piece(@land) and has_no_repeats(@land)
   // Every tile that has gone counts against the allowance, however it went.
   claim @chart.land.count(tile => not @land.has(tile)) <= @chart.allowance
   claim every tile in @land { @chart.land.has(tile) }
@@ -33,11 +33,19 @@ pub fn Realm.new(take chart: Chart) -> Realm {
 }
 
 // The tiles that have been shaved or have fallen.
-pub fn Realm.lost(self) -> List<Hex> { @chart.land.filter(tile => not @land.has(tile)) }
+pub fn Realm.lost(self) -> List<Hex> {
+  claim every tile: Hex {
+    result.has(tile) == (@chart.land.has(tile) and not @land.has(tile))
+  }
+
+  @chart.land.filter(tile => not @land.has(tile))
+}
 
 pub fn Realm.allowance_left(self) -> Int {
   claim result == @chart.allowance - @chart.land.count(tile => not @land.has(tile))
+  claim result == @chart.allowance - (@chart.land.size - @land.size)
 
+  proof missing_tiles_add_up(@land, @chart.land)
   @chart.allowance - @lost().size
 }
 
@@ -46,6 +54,11 @@ spec fn is_enough(kept: [Hex], chart: Chart) -> Bool {
   is_one_piece(kept)
     and (every landmark in chart.landmarks { kept.has(landmark.tile) })
     and chart.land.count(tile => not kept.has(tile)) <= chart.allowance
+}
+
+// This land would still be joined to the family's seat if the tile were gone.
+spec fn Realm.holds_without(self, tile: Hex, kept: [Hex]) -> Bool {
+  is_within(kept, @land) and not kept.has(tile) and is_one_piece(kept) and kept.has(@chart.seat())
 }
 
 // The tile is on the coast, and there's some way for the family to do without it.
@@ -68,18 +81,31 @@ pub fn Realm.shave(edit self, tile: Hex) fails Refusal {
     every kept in @land { has_all_beside(@land, kept, others) }
   }
 
+  // The reason that's given for a refusal is true.
+  claim if fails :no_land { not @land.has(tile) }
+  claim if fails :removes(landmark) { @chart.landmarks.has(landmark) and landmark.tile == tile }
+  claim if fails :inland { @land.has(tile) and not faces_the_sky(tile, @land) }
+  claim if fails :detaches(landmark) {
+    @chart.landmarks.has(landmark) and every kept: List<Hex> {
+      if (old self).holds_without(tile, kept) { not kept.has(landmark.tile) }
+    }
+  }
+
+  claim if fails :too_costly(cost, left) {
+    left == @allowance_left() and cost > left and every kept: List<Hex> {
+      if (old self).holds_without(tile, kept) and has_no_repeats(kept) {
+        @land.size - kept.size >= cost
+      }
+    }
+  }
+
   if not @land.has(tile) { fail Refusal.no_land }
   if @chart.landmark_on(tile) is some(landmark) { fail Refusal.removes(landmark) }
   if not is_coast(tile, @land) { fail Refusal.inland }
 
   rest = piece_around(@chart.seat(), @land.filter(other => other != tile))
   prove every kept: List<Hex> {
-    if is_within(kept, @land)
-        and not kept.has(tile)
-        and is_one_piece(kept)
-        and kept.has(@chart.seat()) {
-      is_within(kept, rest)
-    }
+    if @holds_without(tile, kept) { is_within(kept, rest) }
   } by {
     joined_land_stays_together(kept, rest, others, @chart.seat())
   }
@@ -89,6 +115,13 @@ pub fn Realm.shave(edit self, tile: Hex) fails Refusal {
   }
 
   if @chart.land.count(charted => not rest.has(charted)) > @chart.allowance {
+    proof missing_tiles_add_up(rest, @chart.land)
+    prove every kept: List<Hex> {
+      if is_within(kept, rest) and has_no_repeats(kept) { kept.size <= rest.size }
+    } by {
+      missing_tiles_add_up(kept, rest)
+    }
+
     fail Refusal.too_costly(cost: @land.size - rest.size, left: @allowance_left())
   }
 
