@@ -22,6 +22,8 @@ pub spec fn is_within(part: [Hex], land: [Hex]) -> Bool {
   every tile in part { land.has(tile) }
 }
 
+pub spec fn is_same_land(a: [Hex], b: [Hex]) -> Bool { is_within(a, b) and is_within(b, a) }
+
 // The tiles that a part lacks are as many as the difference in size.
 pub proof fn missing_tiles_add_up(part: [Hex], land: [Hex]) {
   require has_no_repeats(part) and has_no_repeats(land) and is_within(part, land)

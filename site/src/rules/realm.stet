@@ -3,7 +3,7 @@ import ./chart { Chart, Landmark }
 import ./hex { Hex }
 import ./land {
   faces_the_sky, has_all_beside, has_no_repeats, missing_tiles_add_up, is_coast, is_one_piece,
-  is_within, joined_land_stays_together, piece_around,
+  is_whole_piece, is_same_land, is_within, joined_land_stays_together, piece_around,
 }
 
 pub type Realm {
@@ -17,6 +17,12 @@ pub type Realm {
   // Every tile that has gone counts against the allowance, however it went.
   claim @chart.land.count(tile => not @land.has(tile)) <= @chart.allowance
   claim every tile in @land { @chart.land.has(tile) }
+  // The cuts account for all that has gone, and each was on the coast when it was made.
+  claim every cut in @cuts { not @land.has(cut) }
+  claim is_whole_piece(@land, uncut(@chart, @cuts))
+  claim every i in 0..@cuts.size { faces_the_sky(@cuts[i], uncut(@chart, @cuts[..i])) }
+
+spec fn uncut(chart: Chart, cuts: [Hex]) -> [Hex] { chart.land.filter(tile => not cuts.has(tile)) }
 
 // Why a family won't have a tile shaved.
 pub type Refusal =
@@ -81,6 +87,12 @@ pub fn Realm.shave(edit self, tile: Hex) fails Refusal {
     every kept in @land { has_all_beside(@land, kept, others) }
   }
 
+  claim if succeeds {
+    every kept: List<Hex> {
+      if (old self).holds_without(tile, kept) { is_within(kept, @land) }
+    }
+  }
+
   // The reason that's given for a refusal is true.
   claim if fails :no_land { not @land.has(tile) }
   claim if fails :removes(landmark) { @chart.landmarks.has(landmark) and landmark.tile == tile }
@@ -129,30 +141,95 @@ pub fn Realm.shave(edit self, tile: Hex) fails Refusal {
   @cuts.push(tile)
 }
 
+// This land is joined to the family's seat, and none of these cuts is in it.
+spec fn is_out_of_harm(kept: [Hex], chart: Chart, cuts: [Hex]) -> Bool {
+  is_within(kept, uncut(chart, cuts)) and is_one_piece(kept) and kept.has(chart.seat())
+}
+
+pub spec fn Realm.is_made_by(self, chart: Chart, cuts: [Hex]) -> Bool {
+  @chart == chart and @cuts == cuts
+}
+
 // A realm with as many of these cuts as its family allows, leaving out any that would take the
 // tile `sparing`. One cut can open the way to another, so their order doesn't matter.
 pub fn Realm.with_cuts(chart: Chart, cuts: [Hex], sparing: Hex? = none) -> Realm {
   claim result.chart == chart
   claim if sparing is some(tile) and chart.land.has(tile) { result.land.has(tile) }
+  claim every kept: List<Hex> {
+    if is_out_of_harm(kept, chart, cuts) { is_within(kept, result.land) }
+  }
 
+  // A realm's own cuts make that realm again.
+  claim every original: Realm {
+    if sparing is none and original.is_made_by(chart, cuts) {
+      is_same_land(result.land, original.land)
+    }
+  }
+
+  spec is_replay = sparing is none and any original: Realm { original.is_made_by(chart, cuts) }
   var realm = Realm(copy chart)
   loop {
+    invariant realm.chart == chart and is_within(realm.cuts, cuts)
+    invariant every kept: List<Hex> {
+      if is_out_of_harm(kept, chart, cuts) { is_within(kept, realm.land) }
+    }
+
     made = realm.cuts.size
-    for cut in cuts {
+    for at, cut in cuts {
+      invariant realm.chart == chart and is_within(realm.cuts, cuts)
+      invariant every kept: List<Hex> {
+        if is_out_of_harm(kept, chart, cuts) { is_within(kept, realm.land) }
+      }
+
+      invariant if is_replay {
+        every done in cuts[..at] { not realm.land.has(done) }
+      }
+
+      prove every original: Realm {
+        if is_replay and original.is_made_by(chart, cuts) and realm.land.has(cut) {
+          realm.can_spare(cut)
+        }
+      } by {
+        prove is_out_of_harm(original.land, chart, cuts)
+        cuts_can_be_made_again(original, realm, at)
+      }
+
       var shaved = copy realm
       shaved.shave(cut) catch _ { continue }
       if sparing is some(tile) and not shaved.land.has(tile) { continue }
       realm = shaved
     }
 
+    prove every original: Realm {
+      if is_replay and original.is_made_by(chart, cuts) { is_same_land(realm.land, original.land) }
+    } by {
+      prove is_out_of_harm(original.land, chart, cuts)
+      joined_land_stays_together(realm.land, original.land, uncut(chart, cuts), chart.seat())
+    }
+
     if realm.cuts.size == made { return realm }
   }
+}
+
+// Once the cuts before it are gone, a cut is on the coast again, and the original's land shows that
+// the family can do without it.
+proof fn cuts_can_be_made_again(original: Realm, realm: Realm, at: Int) {
+  require realm.chart == original.chart and is_within(original.land, realm.land)
+  require 0 <= at < original.cuts.size and realm.land.has(original.cuts[at])
+  require every done in original.cuts[..at] { not realm.land.has(done) }
+  claim realm.can_spare(original.cuts[at])
+
+  prove is_within(realm.land, uncut(original.chart, original.cuts[..at]))
+  prove faces_the_sky(original.cuts[at], realm.land)
+  prove is_enough(original.land, realm.chart)
 }
 
 // Puts a tile back, and takes back any cut that depended on its being gone.
 pub fn Realm.restore(edit self, tile: Hex) {
   claim @chart == old @chart
   claim if @chart.land.has(tile) { @land.has(tile) }
+  claim is_within(old @land, @land)
 
+  prove is_out_of_harm(@land, @chart, @cuts)
   self = Realm.with_cuts(@chart, @cuts, sparing: tile)
 }

@@ -98,3 +98,16 @@ test "a cut is refused only when a slow model refuses it" (picks: List<u8>, allo
     expect expected == Set.of(realm.land)
   }
 }
+
+test "restoring takes back just the cuts that can't stand without the tile" (picks: [u8; 8]) {
+  chart = sample(9).chart
+  shaved = Realm.with_cuts(chart, picks.map(pick => chart.land[pick % chart.land.size]))
+  for tile in shaved.lost() {
+    var realm = copy shaved
+    realm.restore(tile)
+    for cut in shaved.cuts {
+      left = model_cut(chart, realm.land, cut) else continue
+      expect not left.has(tile)
+    }
+  }
+}
