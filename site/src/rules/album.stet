@@ -23,6 +23,12 @@ fn Keepsake.of(docking: Docking, best: Size) -> Keepsake {
 
 // Returns none if the moves don't lead to the dance that was saved, as when they've been edited.
 fn Keepsake.replayed(self, wedding: Wedding) -> Docking? {
+  claim if result is some(docking) {
+    docking.courtship.is_between(wedding.home, wedding.visitor)
+      and docking.courtship.pose == @pose
+      and docking.steps() == @steps
+  }
+
   if not (-999 <= @pose.at.q <= 999 and -999 <= @pose.at.r <= 999) { return none }
   docking = Docking.of(Courtship {
     home: Realm.with_cuts(wedding.home, @home_cuts),
@@ -42,6 +48,8 @@ pub Album is Json
 pub fn Album.new() -> Album { Album {} }
 
 pub fn Album.dance_at(self, wedding: Wedding) -> Docking? {
+  claim if result is some(docking) { docking.courtship.is_between(wedding.home, wedding.visitor) }
+
   @keepsakes.get(wedding.number)?.replayed(wedding)
 }
 

@@ -1,7 +1,8 @@
 // Two realms as the player has arranged them. They may overlap until they dock.
 import ./edge { Edge }
+import ./chart { Chart }
 import ./hex { Hex, Pose }
-import ./land { middle }
+import ./land { is_within, middle }
 import ./realm { Realm, Refusal }
 import ./seam { contacts }
 
@@ -9,6 +10,10 @@ import ./seam { contacts }
 pub type Family = home | visitor
 
 pub data Courtship { home: Realm, visitor: Realm, pose: Pose }
+
+pub spec fn Courtship.is_between(self, home: Chart, visitor: Chart) -> Bool {
+  @home.chart == home and @visitor.chart == visitor
+}
 
 pub fn Courtship.realm(self, family: Family) -> edit Realm {
   if family == :home { @home } else { @visitor }
@@ -35,6 +40,12 @@ pub fn Courtship.settled_contacts(self) -> List<Edge> {
 
 // The places where this family has given up land.
 pub fn Courtship.scars(self, family: Family) -> List<Hex> {
+  claim every place: Hex {
+    if @pose_of(family).tile_at(place) returns tile {
+      result.has(place) == @realm(family).lost().has(tile)
+    }
+  }
+
   @realm(family).lost().map(tile => @pose_of(family).place(tile))
 }
 
@@ -55,10 +66,18 @@ pub fn Courtship.gap(self) -> Int {
 // The place that the visitor turns about. Shaving doesn't move it.
 pub fn Courtship.pivot(self) -> Hex { @pose.place(middle(@visitor.chart.land)) }
 
-pub fn Courtship.slide_by(edit self, step: Hex) { @pose.at = @pose.at.plus(step) }
+pub fn Courtship.slide_by(edit self, step: Hex) {
+  claim @home == old @home and @visitor == old @visitor and @pose.turn == old @pose.turn
+  claim @pose.at.q == old @pose.at.q + step.q and @pose.at.r == old @pose.at.r + step.r
+
+  @pose.at = @pose.at.plus(step)
+}
 
 // Turns the visitor clockwise, or the other way if `sixths` is negative.
 pub fn Courtship.turn_by(edit self, sixths: Int) {
+  claim @home == old @home and @visitor == old @visitor
+  claim @pose.turn == (old @pose.turn + sixths).floor_mod(6) and @pivot() == old @pivot()
+
   pivot = @pivot()
   @pose.turn = (@pose.turn + sixths).floor_mod(6)
   @slide_by(pivot.minus(@pivot()))
@@ -82,13 +101,55 @@ pub fn Courtship.trim_at(edit self, place: Hex) -> Outcome {
   claim @pose == old @pose
   claim @home.chart == old @home.chart and @visitor.chart == old @visitor.chart
 
+  // Only the family that's named as giving way loses land, and the cost is what it loses.
+  claim every family: Family {
+    spec (before, after) = ((old self).realm(family), @realm(family))
+    if result.shaved == family {
+      is_within(after.land, before.land) and result.cost == before.land.size - after.land.size
+    } else if result.restored == family {
+      is_within(before.land, after.land)
+    } else {
+      after == before
+    }
+  }
+
+  claim if result.shaved is none { result.cost == 0 }
+  claim if result.shaved is none and result.restored is none { self == old self }
+
+  // It's the tapped tile that goes or comes back.
+  claim if result.shaved is some(family) and @pose_of(family).tile_at(place) returns tile {
+    (old self).realm(family).can_spare(tile) and not @realm(family).land.has(tile)
+  }
+
+  claim if result.restored is some(family) and @pose_of(family).tile_at(place) returns tile {
+    (old self).realm(family).lost().has(tile) and @realm(family).land.has(tile)
+  }
+
+  // A tap does nothing only if neither family has lost that tile, or can spare it.
+  claim every family: Family {
+    if result.shaved is none
+        and result.restored is none
+        and @pose_of(family).tile_at(place) returns tile {
+      not @realm(family).lost().has(tile) and not @realm(family).can_spare(tile)
+    }
+  }
+
   var outcome = Outcome { restored: Family.all.first_where(family => @scars(family).has(place)) }
   if outcome.restored is some(family) {
     @realm(family).restore(@pose_of(family).tile_at(place))
     if family == :visitor { return outcome }
   }
 
-  for family in Family.all {
+  spec (unshaved, restored) = (self, outcome.restored)
+  for turn, family in Family.all {
+    invariant self == unshaved and outcome.restored == restored
+    invariant outcome.shaved is none and outcome.cost == 0
+    invariant every asked: Family {
+      if Int(asked) < turn and restored is none and @pose_of(asked).tile_at(place) returns tile {
+        not @realm(asked).can_spare(tile)
+      }
+    }
+
     tile = @pose_of(family).tile_at(place)
     edit realm = @realm(family)
     if outcome.restored == family or not realm.land.has(tile) { continue }
@@ -107,6 +168,7 @@ pub fn Courtship.trim_at(edit self, place: Hex) -> Outcome {
 
 pub fn Courtship.restore_all(edit self) {
   claim @home.chart == old @home.chart and @visitor.chart == old @visitor.chart
+  claim @pose == old @pose
   claim @home.land == @home.chart.land and @visitor.land == @visitor.chart.land
 
   @home = Realm(@home.chart)

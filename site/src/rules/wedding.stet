@@ -16,6 +16,8 @@ pub const season_length = 12
 pub data Wedding { number: Number, home: Chart, visitor: Chart }
 
 pub fn Wedding.new(number: Number) -> Wedding {
+  claim result.number == number
+
   var rng = random.new(number)
   (home, visitor) = if number == 1 { first_realms() } else { grow_realms(recipe(number), edit rng) }
   Wedding { number, home, visitor }
@@ -61,6 +63,9 @@ fn recipe(number: Number) -> Recipe {
 // How play begins: the visitor has been turned from how it was made, and waits clear of the home
 // realm. `heading` is a step in the direction in which it should wait.
 pub fn Wedding.opening(self, heading: Hex) -> Courtship {
+  claim result.is_between(@home, @visitor)
+  claim result.home.land == @home.land and result.visitor.land == @visitor.land
+
   var courtship = Courtship { home: Realm(@home), visitor: Realm(@visitor), pose: Pose {} }
   courtship.turn_by(2 + (@number - 1) % 3)
   courtship.slide_by(middle(@home.land).minus(courtship.pivot()))
