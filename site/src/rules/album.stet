@@ -1,10 +1,11 @@
 // The longest dance that the player has had at each wedding.
 import json { Json }
 import ./courtship { Courtship }
-import ./docking { Docking }
+import ./docking { Docking, the_same_land_docks_alike }
 import ./hex { Hex, Pose }
 import ./published { best_steps }
 import ./realm { Realm }
+import ./seam
 import ./wedding { Number, Wedding }
 
 // A docking is kept as the moves that made it, so it goes through the rules again when it's read.
@@ -21,6 +22,17 @@ fn Keepsake.of(docking: Docking, best: Size) -> Keepsake {
   Keepsake { steps: docking.steps(), best, pose, home_cuts: home.cuts, visitor_cuts: visitor.cuts }
 }
 
+// No wedding docks this far out, and a place that's much further could overflow.
+fn is_in_reach(pose: Pose) -> Bool { -999 <= pose.at.q <= 999 and -999 <= pose.at.r <= 999 }
+
+// The keepsake was made from this docking of the wedding's realms.
+spec fn Keepsake.is_of(self, docking: Docking, wedding: Wedding) -> Bool {
+  docking.courtship.home.is_made_by(wedding.home, @home_cuts)
+    and docking.courtship.visitor.is_made_by(wedding.visitor, @visitor_cuts)
+    and docking.courtship.pose == @pose
+    and docking.steps() == @steps
+}
+
 // Returns none if the moves don't lead to the dance that was saved, as when they've been edited.
 fn Keepsake.replayed(self, wedding: Wedding) -> Docking? {
   claim if result is some(docking) {
@@ -29,12 +41,31 @@ fn Keepsake.replayed(self, wedding: Wedding) -> Docking? {
       and docking.steps() == @steps
   }
 
-  if not (-999 <= @pose.at.q <= 999 and -999 <= @pose.at.r <= 999) { return none }
-  docking = Docking.of(Courtship {
+  // A keepsake that hasn't been edited always comes back.
+  claim every original: Docking {
+    if @is_of(original, wedding) and is_in_reach(@pose) { result is not none }
+  }
+
+  if not is_in_reach(@pose) { return none }
+  courtship = Courtship {
     home: Realm.with_cuts(wedding.home, @home_cuts),
     visitor: Realm.with_cuts(wedding.visitor, @visitor_cuts),
     pose: @pose,
-  }) catch _ {
+  }
+
+  prove every original: Docking {
+    if @is_of(original, wedding) and courtship.visiting_land() returns _ {
+      original.is_a_best_seam_for(courtship)
+    }
+  } by {
+    the_same_land_docks_alike(original, courtship)
+  }
+
+  docking = Docking.of(courtship) catch _ {
+    prove courtship.visiting_land() returns _
+    prove not (seam.are_apart(courtship.home.land, courtship.visiting_land())
+      and seam.are_touching(courtship.home.land, courtship.visiting_land()))
+    prove every original: Docking { not @is_of(original, wedding) }
     return none
   }
 
@@ -56,8 +87,12 @@ pub fn Album.dance_at(self, wedding: Wedding) -> Docking? {
 fn Album.steps_at(self, wedding: Wedding) -> Size { @dance_at(wedding)?.steps() else 0 }
 
 pub fn Album.remember(edit self, wedding: Wedding, docking: Docking) {
-  spec offered = Keepsake.of(docking, best_steps(wedding.number)).replayed(wedding)?.steps() else 0
-  claim @steps_at(wedding) == max(old @steps_at(wedding), offered)
+  claim @steps_at(wedding) >= old @steps_at(wedding)
+  claim if docking.courtship.is_between(wedding.home, wedding.visitor)
+      and is_in_reach(docking.courtship.pose) {
+    @steps_at(wedding) == max(old @steps_at(wedding), docking.steps())
+  }
+
   claim every other: Number {
     other == wedding.number or @keepsakes.get(other) == (old @keepsakes).get(other)
   }

@@ -24,7 +24,12 @@ pub fn Courtship.pose_of(self, family: Family) -> Pose {
 }
 
 // Where the visitor's land lies in the sky.
-pub fn Courtship.visiting_land(self) -> List<Hex> { @visitor.land.map(tile => @pose.place(tile)) }
+pub fn Courtship.visiting_land(self) -> List<Hex> {
+  claim result.size == @visitor.land.size
+  claim every i, tile in @visitor.land { result[i] == @pose.place(tile) }
+
+  @visitor.land.map(tile => @pose.place(tile))
+}
 
 // The places where both realms have land.
 pub fn Courtship.overlaps(self) -> List<Hex> {

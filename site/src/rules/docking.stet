@@ -2,7 +2,8 @@
 import ./courtship { Courtship, Family }
 import ./edge { Edge }
 import ./hex { Side }
-import ./seam { are_apart, are_touching, is_longest_stretch, longest_stretch }
+import ./land { is_same_land, is_within }
+import ./seam { are_apart, are_touching, is_contact, is_longest_stretch, longest_stretch }
 
 pub type Docking { pub readonly courtship: Courtship, pub readonly seam: List<Edge> }
   // The realms never overlap when they're docked.
@@ -26,6 +27,30 @@ pub fn Docking.of(courtship: Courtship) -> Docking fails Obstacle {
   stretch = longest_stretch(courtship.home.land, courtship.visiting_land())
   if stretch.is_empty() { fail Obstacle.apart }
   Docking { courtship, seam: stretch }
+}
+
+// These realms could dock, with a seam as long as this one and no longer.
+pub spec fn Docking.is_a_best_seam_for(self, other: Courtship) -> Bool {
+  are_apart(other.home.land, other.visiting_land())
+    and are_touching(other.home.land, other.visiting_land())
+    and is_longest_stretch(@seam, other.home.land, other.visiting_land())
+}
+
+// The order in which land is listed, which depends on how it was shaved, doesn't affect the score.
+pub proof fn the_same_land_docks_alike(docking: Docking, other: Courtship) {
+  require other.pose == docking.courtship.pose and other.visiting_land() returns _
+  require is_same_land(other.home.land, docking.courtship.home.land)
+  require is_same_land(other.visitor.land, docking.courtship.visitor.land)
+  claim docking.is_a_best_seam_for(other)
+
+  spec (ours, theirs) = (docking.courtship.visiting_land(), other.visiting_land())
+  prove is_within(ours, theirs)
+  prove is_within(theirs, ours)
+  prove every edge: Edge {
+    is_contact(edge, other.home.land, theirs) == is_contact(edge, docking.courtship.home.land, ours)
+  }
+
+  prove is_contact(docking.seam[0], other.home.land, theirs)
 }
 
 // The score. The guests take one step for each side of a tile along the seam.
