@@ -4,7 +4,7 @@ import ./chart { Chart }
 import ./hex { Hex, Pose }
 import ./land { is_within, middle }
 import ./realm { Realm, Refusal }
-import ./seam { contacts }
+import ./seam { are_apart, contacts, is_contact }
 
 // The home realm stays where it is, and the visitor flies round it.
 pub type Family = home | visitor
@@ -33,11 +33,21 @@ pub fn Courtship.visiting_land(self) -> List<Hex> {
 
 // The places where both realms have land.
 pub fn Courtship.overlaps(self) -> List<Hex> {
+  claim every place: Hex {
+    result.has(place) == (@home.land.has(place) and @visiting_land().has(place))
+  }
+
   @visiting_land().filter(place => @home.land.has(place))
 }
 
 // The edges along which the realms touch, leaving out the tiles that are still in dispute.
 pub fn Courtship.settled_contacts(self) -> List<Edge> {
+  claim every edge: Edge {
+    if are_apart(@home.land, @visiting_land()) {
+      result.has(edge) == is_contact(edge, @home.land, @visiting_land())
+    }
+  }
+
   disputed = @overlaps()
   edges = contacts(@home.land, @visiting_land())
   edges.filter(edge => not disputed.has(edge.tile) and not disputed.has(edge.beyond()))

@@ -1,6 +1,6 @@
 // Two realms that have been joined. Only a Docking can be danced on, scored or remembered.
 import ./courtship { Courtship, Family }
-import ./edge { Edge }
+import ./edge { Edge, longest_line, never_forks }
 import ./hex { Side }
 import ./land { is_same_land, is_within }
 import ./seam { are_apart, are_touching, is_contact, is_longest_stretch, longest_stretch }
@@ -55,6 +55,16 @@ pub proof fn the_same_land_docks_alike(docking: Docking, other: Courtship) {
 
 // The score. The guests take one step for each side of a tile along the seam.
 pub fn Docking.steps(self) -> Size { @seam.size }
+
+// The stretch that's shown while the realms are being arranged is as long as the dance will be.
+pub proof fn the_preview_is_the_score(docking: Docking) {
+  claim if docking.courtship.settled_contacts() returns edges
+      and longest_line(edges) returns stretch {
+    stretch.size == docking.steps()
+  } by {
+    prove never_forks(docking.courtship.settled_contacts())
+  }
+}
 
 // The seam on one realm's own chart, where it stays however that realm is turned.
 pub fn Docking.seam_on(self, family: Family) -> List<Edge> {

@@ -41,6 +41,8 @@ pub fn Hex.neighbors(self) -> List<Hex> { Side.all.map(side => @across(side)) }
 
 // Whether two tiles share a side.
 pub fn touch(a: Hex, b: Hex) -> Bool {
+  claim result == any side: Side { b.q == a.q + side.q and b.r == a.r + side.r }
+
   (dq, dr) = (b.q - a.q, b.r - a.r)
   a != b and -1 <= dq <= 1 and -1 <= dr <= 1 and -1 <= dq + dr <= 1
 }
@@ -73,6 +75,12 @@ pub fn Pose.tile_at(self, place: Hex) -> Hex { place.minus(@at).turned((6 - @tur
 pub proof fn poses_keep_shapes(pose: Pose, a: Hex, b: Hex) {
   claim pose.tile_at(pose.place(a)) == a
   claim touch(pose.place(a), pose.place(b)) == touch(a, b)
+}
+
+// A realm is never mirrored: each sixth of a turn takes every side to the next one clockwise.
+pub proof fn poses_turn_clockwise(pose: Pose, tile: Hex, side: Side) {
+  spec turned = Side.all[(Int(side) + pose.turn) % 6]
+  claim pose.place(tile.across(side)) == pose.place(tile).across(turned)
 }
 
 // How many sides one has to cross to get from this tile to the other.

@@ -15,6 +15,7 @@ pub fn splendid_from(best: Size) -> Int { (best * 4).ceil_div(5) }
 pub fn judge(steps: Size, best: Size) -> Verdict {
   claim (result.rings == most_rings) == (steps >= best)
   claim (result.rings >= 2) == (steps * 5 >= best * 4)
+  claim (result == :unheard_of) == (steps > best)
 
   if steps > best { return :unheard_of }
   if steps == best { return :perfect }
