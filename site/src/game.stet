@@ -54,6 +54,14 @@ pub live is_arranging = @phase is :arranging
 pub live can_dock = @overlaps.is_empty() and not @stretch.is_empty()
 pub live can_undo = @history.can_undo()
 
+// The rules' proofs stop at these vars, so the page's tests check them after every event.
+tested claim @courtship.home.chart == @wedding.home and @courtship.visitor.chart == @wedding.visitor
+tested claim @can_dock == ((Docking.of(@courtship).steps() > 0) catch _ { false })
+
+tested claim if @phase is :docked(docking) | :shown_best(docking) {
+  docking.courtship == @courtship and docking.steps() == @stretch.size and not @is_dragging
+}
+
 // The visitor waits to the east, or to the south on a tall screen.
 fn opening(wedding: Wedding) -> Courtship {
   (width, height) = Window.size()

@@ -1,0 +1,77 @@
+import random
+import test_tabs { BrowserTab, css, open_tab }
+import ./player { allowances, gauges, make_the_match, point_at, visitor_stance }
+
+with test_tabs
+
+type Move =
+  | left
+  | right
+  | up
+  | down
+  | turn
+  | tap
+  | undo
+  | dock
+  | undock
+  | restore
+  | my_best
+  | reload
+
+fn click_if_offered(tab: BrowserTab, label: Str) {
+  if tab.is_visible(label) and tab.is_enabled(label) { tab.click(label) }
+}
+
+fn stretch_shown(tab: BrowserTab) -> Int {
+  gauges(tab)[0].cut(' ').0.to_int() else panic("the gauge begins with a number")
+}
+
+fn make(tab: BrowserTab, move: Move) {
+  match move {
+    :left | :right | :up | :down => tab.press(move.name)
+    :turn => tab.press("e")
+    :tap => if tab.count(css(".spot")) > 0 {
+      tab.press_in(css(".spot:nth-child(1 of .spot)"), "enter")
+    }
+    :undo => tab.press("ctrl+z")
+    :dock => tab.press("d")
+    :undock => click_if_offered(tab, "Undock and try again")
+    :restore => click_if_offered(tab, "Restore land")
+    :my_best => for label in tab.texts(css(".outcome .ghost")) { click_if_offered(tab, label) }
+    :reload => tab.reload()
+  }
+}
+
+// Random clicks seldom bring the realms together, so these games begin with them in place.
+test "the album ends up with the longest dance of a random game" {
+  set_time_limit(2m)
+  var rng = random.new(each(0..12))
+  moves = List.filled_by(30, _ => Move.all[rng.below(Move.all.size)])
+  tab = open_tab("/?wedding=1")
+  tab.click("Music")
+  make_the_match(tab)
+  tab.press("right")
+  var longest = 0
+  for move in [Move.dock, :undo] + moves + [Move.dock] {
+    if move == :dock and tab.is_visible("Dock and dance") and tab.is_enabled("Dock and dance") {
+      longest = max(longest, stretch_shown(tab))
+    }
+
+    make(tab, move)
+  }
+
+  tab.click("Album")
+  expect tab.texts(css(".result"))[0] == "{longest} of 17 steps"
+}
+
+test "docking or undoing in the middle of a drag ends the drag" {
+  tab = open_tab("/")
+  make_the_match(tab)
+  point_at(tab, 4, 2)
+  tab.pointer_down()
+  tab.press(each("d", "ctrl+z"))
+  point_at(tab, 6, 2)
+  tab.pointer_up()
+  expect visitor_stance(tab) == (4, 2, 0.0)
+  expect allowances(tab) == ["Can spare 0 of 1 tile", "Can spare 0 of 1 tile"]
+}
