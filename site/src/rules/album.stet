@@ -5,7 +5,6 @@ import ./docking { Docking, the_same_land_docks_alike }
 import ./hex { Hex, Pose }
 import ./published { best_steps }
 import ./realm { Realm }
-import ./seam
 import ./wedding { Number, Wedding }
 
 // A docking is kept as the moves that made it, so it goes through the rules again when it's read.
@@ -61,14 +60,7 @@ fn Keepsake.replayed(self, wedding: Wedding) -> Docking? {
     the_same_land_docks_alike(original, courtship)
   }
 
-  docking = Docking.of(courtship) catch _ {
-    prove courtship.visiting_land() returns _
-    prove not (seam.are_apart(courtship.home.land, courtship.visiting_land())
-      and seam.are_touching(courtship.home.land, courtship.visiting_land()))
-    prove every original: Docking { not @is_of(original, wedding) }
-    return none
-  }
-
+  docking = Docking.of(courtship) catch _ { return none }
   if docking.steps() == @steps { docking } else { none }
 }
 

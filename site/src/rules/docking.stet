@@ -1,6 +1,6 @@
 // Two realms that have been joined. Only a Docking can be danced on, scored or remembered.
 import ./courtship { Courtship, Family }
-import ./edge { Edge, longest_line, never_forks }
+import ./edge { Edge, longest_line }
 import ./hex { Side }
 import ./land { is_same_land, is_within }
 import ./seam { are_apart, are_touching, is_contact, is_longest_stretch, longest_stretch }
@@ -44,7 +44,6 @@ pub proof fn the_same_land_docks_alike(docking: Docking, other: Courtship) {
   claim docking.is_a_best_seam_for(other)
 
   spec (ours, theirs) = (docking.courtship.visiting_land(), other.visiting_land())
-  prove is_within(ours, theirs)
   prove is_within(theirs, ours)
   prove every edge: Edge {
     is_contact(edge, other.home.land, theirs) == is_contact(edge, docking.courtship.home.land, ours)
@@ -61,8 +60,6 @@ pub proof fn the_preview_is_the_score(docking: Docking) {
   claim if docking.courtship.settled_contacts() returns edges
       and longest_line(edges) returns stretch {
     stretch.size == docking.steps()
-  } by {
-    prove never_forks(docking.courtship.settled_contacts())
   }
 }
 

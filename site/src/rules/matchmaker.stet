@@ -19,9 +19,6 @@ pub fn best_docking(home: Chart, visitor: Chart) -> Docking {
   var courtship = Courtship { home: Realm(home), visitor: Realm(visitor), pose: Pose {} }
   var best: Docking? = none
   for prospect in prospects(home, visitor) {
-    invariant courtship.is_between(home, visitor)
-    invariant if best is some(docking) { docking.courtship.is_between(home, visitor) }
-
     steps = best?.steps() else 0
     if prospect.contacts <= steps { break }
     courtship.pose = prospect.pose
@@ -85,10 +82,6 @@ fn best_trimming(courtship: Courtship, to_beat: Int) -> Docking? {
 
   var best: Docking? = none, steps = to_beat
   for home_gives in 0..(1 << overlaps.size) {
-    invariant if best is some(docking) {
-      docking.courtship.is_between(courtship.home.chart, courtship.visitor.chart)
-    }
-
     if not is_affordable(courtship, home_gives, overlaps.size) { continue }
     if possible.count(contact => contact.survives(home_gives)) <= steps { continue }
     edges = possible.filter(contact => contact.survives(home_gives)).map(contact => contact.edge)

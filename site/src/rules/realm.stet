@@ -141,9 +141,13 @@ pub fn Realm.shave(edit self, tile: Hex) fails Refusal {
   @cuts.push(tile)
 }
 
-// This land is joined to the family's seat, and none of these cuts is in it.
-spec fn is_out_of_harm(kept: [Hex], chart: Chart, cuts: [Hex]) -> Bool {
-  is_within(kept, uncut(chart, cuts)) and is_one_piece(kept) and kept.has(chart.seat())
+// The realm has all the land that can be reached from its seat without crossing one of these cuts.
+spec fn Realm.lost_only_to(self, cuts: [Hex]) -> Bool {
+  every kept: List<Hex> {
+    if is_within(kept, uncut(@chart, cuts)) and is_one_piece(kept) and kept.has(@chart.seat()) {
+      is_within(kept, @land)
+    }
+  }
 }
 
 pub spec fn Realm.is_made_by(self, chart: Chart, cuts: [Hex]) -> Bool {
@@ -153,45 +157,30 @@ pub spec fn Realm.is_made_by(self, chart: Chart, cuts: [Hex]) -> Bool {
 // A realm with as many of these cuts as its family allows, leaving out any that would take the
 // tile `sparing`. One cut can open the way to another, so their order doesn't matter.
 pub fn Realm.with_cuts(chart: Chart, cuts: [Hex], sparing: Hex? = none) -> Realm {
-  claim result.chart == chart
+  claim result.chart == chart and result.lost_only_to(cuts)
   claim if sparing is some(tile) and chart.land.has(tile) { result.land.has(tile) }
-  claim every kept: List<Hex> {
-    if is_out_of_harm(kept, chart, cuts) { is_within(kept, result.land) }
-  }
 
   // A realm's own cuts make that realm again.
   claim every original: Realm {
     if sparing is none and original.is_made_by(chart, cuts) {
       is_same_land(result.land, original.land)
     }
+  } by {
+    the_same_cuts_leave_the_same_land(original, result)
   }
 
-  spec is_replay = sparing is none and any original: Realm { original.is_made_by(chart, cuts) }
+  spec is_replay = sparing is none and are_some_realms_cuts(chart, cuts)
   var realm = Realm(copy chart)
   loop {
-    invariant realm.chart == chart and is_within(realm.cuts, cuts)
-    invariant every kept: List<Hex> {
-      if is_out_of_harm(kept, chart, cuts) { is_within(kept, realm.land) }
-    }
+    invariant realm.chart == chart and realm.lost_only_to(cuts)
 
     made = realm.cuts.size
     for at, cut in cuts {
-      invariant realm.chart == chart and is_within(realm.cuts, cuts)
-      invariant every kept: List<Hex> {
-        if is_out_of_harm(kept, chart, cuts) { is_within(kept, realm.land) }
-      }
+      invariant realm.chart == chart and realm.lost_only_to(cuts)
+      invariant if is_replay { realm.is_without(cuts[..at]) }
 
-      invariant if is_replay {
-        every done in cuts[..at] { not realm.land.has(done) }
-      }
-
-      prove every original: Realm {
-        if is_replay and original.is_made_by(chart, cuts) and realm.land.has(cut) {
-          realm.can_spare(cut)
-        }
-      } by {
-        prove is_out_of_harm(original.land, chart, cuts)
-        cuts_can_be_made_again(original, realm, at)
+      prove if is_replay and realm.land.has(cut) { realm.can_spare(cut) } by {
+        cuts_can_be_made_again(realm, cuts, at)
       }
 
       var shaved = copy realm
@@ -200,28 +189,8 @@ pub fn Realm.with_cuts(chart: Chart, cuts: [Hex], sparing: Hex? = none) -> Realm
       realm = shaved
     }
 
-    prove every original: Realm {
-      if is_replay and original.is_made_by(chart, cuts) { is_same_land(realm.land, original.land) }
-    } by {
-      prove is_out_of_harm(original.land, chart, cuts)
-      joined_land_stays_together(realm.land, original.land, uncut(chart, cuts), chart.seat())
-    }
-
     if realm.cuts.size == made { return realm }
   }
-}
-
-// Once the cuts before it are gone, a cut is on the coast again, and the original's land shows that
-// the family can do without it.
-proof fn cuts_can_be_made_again(original: Realm, realm: Realm, at: Int) {
-  require realm.chart == original.chart and is_within(original.land, realm.land)
-  require 0 <= at < original.cuts.size and realm.land.has(original.cuts[at])
-  require every done in original.cuts[..at] { not realm.land.has(done) }
-  claim realm.can_spare(original.cuts[at])
-
-  prove is_within(realm.land, uncut(original.chart, original.cuts[..at]))
-  prove faces_the_sky(original.cuts[at], realm.land)
-  prove is_enough(original.land, realm.chart)
 }
 
 // Puts a tile back, and takes back any cut that depended on its being gone.
@@ -230,6 +199,44 @@ pub fn Realm.restore(edit self, tile: Hex) {
   claim if @chart.land.has(tile) { @land.has(tile) }
   claim is_within(old @land, @land)
 
-  prove is_out_of_harm(@land, @chart, @cuts)
+  prove is_within(@land, uncut(@chart, @cuts)) and @land.has(@chart.seat())
   self = Realm.with_cuts(@chart, @cuts, sparing: tile)
+}
+
+spec fn are_some_realms_cuts(chart: Chart, cuts: [Hex]) -> Bool {
+  any original: Realm { original.is_made_by(chart, cuts) }
+}
+
+spec fn Realm.is_without(self, tiles: [Hex]) -> Bool {
+  every tile in tiles { not @land.has(tile) }
+}
+
+// Once the cuts before it are gone, a cut is on the coast again, and the original's land shows that
+// the family can do without it.
+proof fn cuts_can_be_made_again(realm: Realm, cuts: [Hex], at: Int) {
+  require are_some_realms_cuts(realm.chart, cuts) and realm.lost_only_to(cuts)
+  require 0 <= at < cuts.size and realm.land.has(cuts[at]) and realm.is_without(cuts[..at])
+  claim realm.can_spare(cuts[at])
+
+  prove is_within(realm.land, uncut(realm.chart, cuts[..at]))
+  prove faces_the_sky(cuts[at], uncut(realm.chart, cuts[..at]))
+  prove faces_the_sky(cuts[at], realm.land)
+  prove every original: Realm {
+    if original.is_made_by(realm.chart, cuts) { realm.can_spare(cuts[at]) }
+  } by {
+    prove is_within(original.land, uncut(realm.chart, cuts))
+      and original.land.has(realm.chart.seat())
+    prove is_within(original.land, realm.land) and not original.land.has(cuts[at])
+    prove is_enough(original.land, realm.chart)
+  }
+}
+
+proof fn the_same_cuts_leave_the_same_land(original: Realm, realm: Realm) {
+  require realm.chart == original.chart
+  require realm.lost_only_to(original.cuts) and realm.is_without(original.cuts)
+  claim is_same_land(realm.land, original.land)
+
+  spec (land, seat) = (uncut(original.chart, original.cuts), original.chart.seat())
+  prove is_within(original.land, land) and original.land.has(seat)
+  joined_land_stays_together(realm.land, original.land, land, seat)
 }
