@@ -172,8 +172,6 @@ pub fn Realm.with_cuts(chart: Chart, cuts: [Hex], sparing: Hex? = none) -> Realm
   spec is_replay = sparing is none and are_some_realms_cuts(chart, cuts)
   var realm = Realm(copy chart)
   loop {
-    invariant realm.chart == chart and realm.lost_only_to(cuts)
-
     made = realm.cuts.size
     for at, cut in cuts {
       invariant realm.chart == chart and realm.lost_only_to(cuts)
