@@ -1,6 +1,6 @@
 import random
 import test_tabs { BrowserTab, css, open_tab }
-import ./player { allowances, gauges, make_the_match, point_at, visitor_stance }
+import ./player { allowances, gauges, make_a_poor_match, make_the_match, point_at, visitor_stance }
 
 with test_tabs
 
@@ -45,12 +45,11 @@ fn make(tab: BrowserTab, move: Move) {
 // Random clicks seldom bring the realms together, so these games begin with them in place.
 test "the album ends up with the longest dance of a random game" {
   set_time_limit(2m)
-  var rng = random.new(each(0..12))
+  var rng = random.new(each(0..6))
   moves = List.filled_by(30, _ => Move.all[rng.below(Move.all.size)])
   tab = open_tab("/?wedding=1")
   tab.click("Music")
-  make_the_match(tab)
-  tab.press("right")
+  each(make_the_match(tab), make_a_poor_match(tab))
   var longest = 0
   for move in [Move.dock, :undo] + moves + [Move.dock] {
     if move == :dock and tab.is_visible("Dock and dance") and tab.is_enabled("Dock and dance") {
