@@ -34,27 +34,47 @@ Where the brief is silent:
 - Plain land that a cut sets loose falls, and counts against the allowance. If the family can't afford it all, the cut is refused.
 - Every cut can be taken back. Restoring a tile also takes back the cuts that depended on it.
 - The page tries every pose, with every way of sharing out the overlap. It doesn't try cuts outside the overlap, so its best is only the best that it found, and there's a verdict for beating it.
+- A saved dance counts only if its moves replay to the length that was saved. Otherwise its card says "Not yet wed", and the next dance takes its place.
+- An address that names no wedding opens the first that has nothing saved. That choice alone doesn't replay the album, which would slow the page's opening.
 
 ## What's proved
 
-These hold for any realms and any sequence of moves, for calls that return. The first four are claims on the types `Realm` and `Docking`, so they cover the page's own search and a saved album too.
+These hold for any realms and any sequence of moves, for calls that return. Nothing proves that a call won't panic or that it ends.
+
+The brief's rules are claims on the types `Realm` and `Docking`, so they cover the page's own search and a dance that's replayed from the album too.
 
 - Docked realms have no tile in common.
 - A docking's seam is one unbroken line of contact, in which no side counts twice, and no such line is longer.
-- A realm has never lost more tiles than its own allowance, however they went, and has never gained any.
+- A realm has never lost more tiles than its own allowance, however they went, and has never gained any. No tile counts twice.
 - Every landmark is still on its realm's land, and that land is in one piece.
+
+Moves:
+
+- A cut is allowed just when its tile is on the coast, and the family could do without it and still keep its landmarks on one piece of land, within its allowance.
+- A refused cut changes nothing, and the reason that's given for it is true. One that's allowed takes its tile, and otherwise only land that no longer touches what's left.
+- Restoring a tile brings it back, and never costs any land. Which other cuts it takes back is only tested.
+- A tap costs only the family that it names, and the cost that it reports is the number of tiles that went. It's the tapped tile that goes or comes back.
+- A tap that shaves and restores nothing changes nothing. That only happens where neither family has lost that tile or can spare it. Whose turn it is to give way is only tested.
+- Turning and sliding leave both realms' land alone, and never stretch or mirror a realm. The visitor turns about a fixed point, and slides by the step that it's given.
+
+Docking and scoring:
+
 - Realms that touch without overlapping are never refused a docking.
-- A refused cut changes nothing. One that's allowed takes its tile, and otherwise only land that no longer touches what's left.
-- Turning and sliding keep a realm's shape.
+- Where realms can dock, the longest stretch that's worked out beforehand is as long as the dance.
+- The opening, the page's best and a dance from the album are all made of the realms of the wedding that they're given.
 - Three rings go to just those dances that are at least as long as the page's best, and a longer dance never earns fewer.
-- Adding a dance to the album keeps the longer of the two for that wedding, and leaves the others alone.
+
+The album:
+
+- Adding a dance keeps the longer of it and what the saved moves replay to, whatever figures were saved, and leaves other weddings alone. That covers a visitor within 999 rows and columns of where it was grown, which is far beyond any wedding's coast.
+- So a dance that's kept replays to the same length. Its trip through the browser's storage is only tested.
 
 ## What's only tested
 
-- That a cut is refused only for a good reason, and that only coast is shaved. Both are compared with a slow model.
-- How good the page's best is. On small realms it's compared with trying every cut in every pose, and on a sample of weddings it's replayed as a player's taps.
-- How realms are grown, and how a tap chooses between the families.
-- All that the page shows and does: the drawing, the figures and messages, dragging, pinching, the keys, undo, the dance and saving. The tests check the tune's notes and its switch, but nothing listens to the sound.
+- How good the page's best is. On small realms it's compared with trying every cut in every pose. At all 1,200 weddings it's matched by a player's taps, and compared with the list that the album's cards use.
+- How realms are grown. A fingerprint pins the land, landmarks and allowances of all 1,200 weddings.
+- That the page hands the rules the right values. After every event in its tests, it's checked that the realms are the open wedding's, that Dock is offered just when they can dock, and that the dance is on the realms as they were arranged. These are the tested claims in `game`, and the released page doesn't check them.
+- All that the page shows and does: the drawing, the figures and messages, dragging, pinching, the keys, undo, the dance and saving, with an album that's been edited or damaged too. The tests check the tune's notes and its switch, but nothing listens to the sound.
 
 ## The code
 
@@ -66,7 +86,7 @@ These hold for any realms and any sequence of moves, for calls that return. The 
 | app, stage, marks, panel, score, hints, gallery, help, band | Its views |
 | commands, words | The keys, and the sentences |
 
-A wedding is grown from its number, so a change to `wilds` or to a recipe changes the weddings that people have saved and shared. A test pins the first twelve.
+A wedding is grown from its number, so a change to `wilds` or to a recipe changes the weddings that people have saved and shared. A test pins them all. A change to the search that alters a best has to update the list in `published` too, and a test says so.
 
 The page uses Stet's look, icons, dialog, shortcuts, gestures and undo. It leaves out three parts that might have fitted:
 
