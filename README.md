@@ -51,10 +51,10 @@ The brief's rules are claims on the types `Realm` and `Docking`, so they cover t
 Moves:
 
 - A cut is allowed just when its tile is on the coast, and the family could do without it and still keep its landmarks on one piece of land, within its allowance.
-- A refused cut changes nothing, and the reason that's given for it is true. One that's allowed takes its tile, and otherwise only land that no longer touches what's left.
+- A refused cut changes nothing, and its reason is true. If it's too costly, the cost that's quoted is more than the family has left and is never overstated, but that it's exact is only tested. A cut that's allowed takes its tile, and otherwise only land that no longer touches what's left.
 - Restoring a tile brings it back, and never costs any land. Which other cuts it takes back is only tested.
 - A tap costs only the family that it names, and the cost that it reports is the number of tiles that went. It's the tapped tile that goes or comes back.
-- A tap that shaves and restores nothing changes nothing. That only happens where neither family has lost that tile or can spare it. Whose turn it is to give way is only tested.
+- A tap that shaves and restores nothing changes nothing. That only happens where neither family has lost that tile or can spare it. Whose turn it is to give way, and which objections a tap reports, are only tested.
 - Turning and sliding leave both realms' land alone, and never stretch or mirror a realm. The visitor turns about a fixed point, and slides by the step that it's given.
 
 Docking and scoring:
