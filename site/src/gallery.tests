@@ -63,6 +63,19 @@ test "lowering the page's best in the saved album wins no rings" {
   expect tab.texts(css(".result"))[0] == "3 of 17 steps" and tab.count(css(".gallery .won")) == 1
 }
 
+test "one saved dance that can't be read doesn't take the others with it" {
+  tab = open_tab("/")
+  make_the_match(tab)
+  tab.click("Dock and dance")
+  tamper(tab, `"keepsakes":[`, `"keepsakes":[[2,{"steps":-3}],`)
+  expect tab.is_visible("Back to my best, of 17 steps")
+
+  make_a_poor_match(tab)
+  tab.click("Dock and dance")
+  tab.click("Album")
+  expect tab.texts(css(".result"))[..2] == ["17 of 17 steps", "Not yet wed"]
+}
+
 test "a dance that the page's first version saved at the last wedding is still there" {
   tab = open_tab("/?wedding=1200")
   saved = `{"keepsakes":[[1200,{"steps":34,"best":34,"pose":{"turn":0,"at":{"q":0,"r":0}},`
