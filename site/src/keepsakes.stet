@@ -4,7 +4,7 @@ import ./rules/album { Album }
 import ./rules/docking { Docking }
 import ./rules/wedding { Wedding }
 
-live saved = storage.slot("wedding-islands.album", Album())
+live saved = storage.slot("wedding-islands.album", Album(), from_text: Album.from_saved)
 pub live album = @saved.value
 
 pub fn remember(wedding: Wedding, docking: Docking) {

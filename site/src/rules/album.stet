@@ -70,6 +70,8 @@ pub Album is Json
 
 pub fn Album.new() -> Album { Album {} }
 
+pub fn Album.from_saved(text: Str) -> Album? { json.try_decode<Album>(text) }
+
 pub fn Album.dance_at(self, wedding: Wedding) -> Docking? {
   claim if result is some(docking) { docking.courtship.is_between(wedding.home, wedding.visitor) }
 

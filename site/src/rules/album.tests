@@ -1,3 +1,4 @@
+import json { Sample }
 import ./matchmaker { best_docking }
 import ./samples { at, two_bars }
 
@@ -50,4 +51,53 @@ test "an album is saved as the page's first version saved it" {
   expect json.encode(album)
     == `{"keepsakes":[[2,{"steps":5,"best":23,"pose":{"turn":0,"at":{"q":1,"r":1}},`
       + `"home_cuts":[],"visitor_cuts":[]}]]}`
+}
+
+// The page's best at the first three weddings, as it's saved. The second is in pieces, of which
+// every other one is a value.
+const first_entry = `[1,{"steps":17,"best":17,"pose":{"turn":0,"at":{"q":0,"r":0}},`
+  + `"home_cuts":[{"q":1,"r":4}],"visitor_cuts":[{"q":3,"r":2}]}]`
+
+const second_entry: List<Text> = [
+  "[",
+  "2",
+  `,{"steps":`,
+  "23",
+  `,"best":`,
+  "23",
+  `,"pose":{"turn":`,
+  "5",
+  `,"at":`,
+  `{"q":0,"r":-1}`,
+  `},"home_cuts":`,
+  `[{"q":0,"r":-3},{"q":0,"r":-2}]`,
+  `,"visitor_cuts":`,
+  "[]",
+  "}]",
+]
+
+const third_entry = `[3,{"steps":27,"best":27,"pose":{"turn":0,"at":{"q":-2,"r":-1}},`
+  + `"home_cuts":[{"q":-2,"r":2},{"q":-1,"r":2}],"visitor_cuts":[{"q":-2,"r":4},{"q":2,"r":2}]}]`
+
+// The length of each of the three dances, if this is saved in place of the second.
+fn steps_with(entry: Str) -> List<Int> {
+  saved = `{"keepsakes":[` + "{first_entry},{entry},{third_entry}]}"
+  album = Album.from_saved(saved) else Album {}
+  List.filled_by(3, i => album.steps_at(Wedding(Number(i + 1))))
+}
+
+expect steps_with(second_entry.join("")) == [17, 23, 27]
+
+test "whatever is written over any part of one dance, the others are read back" (damage: Sample) {
+  set_time_limit(120s)
+  written = damage.tree().json()
+  var entry = copy second_entry
+  entry[2 * each(0..second_entry.size / 2) + 1] = written
+  expect steps_with(entry.join("")) is [17, _, 27] and steps_with(written) == [17, 0, 27]
+}
+
+test "a dance that's given another wedding's number doesn't displace that wedding's" {
+  var entry = copy second_entry
+  entry[1] = each("1", "3")
+  expect steps_with(entry.join("")) == [17, 0, 27]
 }
