@@ -35,6 +35,7 @@ Where the brief is silent:
 - Every cut can be taken back. Restoring a tile also takes back the cuts that depended on it.
 - The page tries every pose, with every way of sharing out the overlap. It doesn't try cuts outside the overlap, so its best is only the best that it found, and there's a verdict for beating it.
 - A saved dance counts only if its moves replay to the length that was saved. Otherwise its card says "Not yet wed", and the next dance takes its place.
+- A saved dance that can't be read at all is left out, and the others stay. If the saved text isn't even JSON, the album starts empty. Either way, the next save keeps the old text in the browser's storage, under the album's key with `.replaced` or `.unread` after it.
 - An address that names no wedding opens the first that has nothing saved. That choice alone doesn't replay the album, which would slow the page's opening.
 
 ## What's proved

@@ -66,11 +66,26 @@ fn Keepsake.replayed(self, wedding: Wedding) -> Docking? {
 
 // What's saved may have been edited, so it's private, and a dance only comes out by being replayed.
 pub type Album { keepsakes: Map<Number, Keepsake> = Map() }
-pub Album is Json
+pub Album is Json { is_saved = true }
 
 pub fn Album.new() -> Album { Album {} }
 
-pub fn Album.from_saved(text: Str) -> Album? { json.try_decode<Album>(text) }
+// A dance that can't be read is left out, so that it doesn't take the others with it.
+pub fn Album.from_saved(text: Str) -> Album? {
+  if json.try_decode<Album>(text) is some(album) { return album }
+
+  saved = json.parse(text) catch _ { return none }
+  var rescued = Album {}
+  for entry in try saved.at("keepsakes").as_list() {
+    (number, keepsake) = json.try_decode<(Number, Keepsake)>(entry.json()) else continue
+
+    // If a number comes twice, one of the two is likely to be another wedding's.
+    if rescued.keepsakes.has(number) and rescued.dance_at(Wedding(number)) is not none { continue }
+    rescued.keepsakes[number] = keepsake
+  }
+
+  rescued
+}
 
 pub fn Album.dance_at(self, wedding: Wedding) -> Docking? {
   claim if result is some(docking) { docking.courtship.is_between(wedding.home, wedding.visitor) }
