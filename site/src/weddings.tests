@@ -40,6 +40,14 @@ test "the longest dance outlasts a reload and a worse one, and can be set up aga
   expect gauges(tab) == ["3 steps", "17 steps"]
 }
 
+test "a fit that hasn't been docked is still there after a reload" {
+  tab = open_tab("/")
+  make_the_match(tab)
+  tab.reload()
+  expect gauges(tab) == ["17 steps", "17 steps"] and tab.is_enabled("Dock and dance")
+  expect allowances(tab) == ["Can spare 0 of 1 tile", "Can spare 0 of 1 tile"]
+}
+
 test "two tabs don't overwrite each other's longer dance" {
   first = open_tab("/?wedding=1")
   second = open_tab("/?wedding=1")
