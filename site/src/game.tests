@@ -63,6 +63,48 @@ test "the album ends up with the longest dance of a random game" {
   expect tab.texts(css(".result"))[0] == "{longest} of 17 steps"
 }
 
+// All that shows of how the realms are arranged.
+fn arrangement(tab: BrowserTab) -> ((Int, Int, F64), List<Text?>, List<Text>) {
+  fields = ["home", "visitor"].map(family => tab.attribute(css(".{family} .grass"), "d"))
+  (visitor_stance(tab), fields, allowances(tab) + gauges(tab))
+}
+
+type Absence = reload | another_wedding | another_visit
+
+fn go_and_return(tab: BrowserTab, absence: Absence) {
+  match absence {
+    :reload => tab.reload()
+    :another_wedding => {
+      tab.click("Album")
+      tab.click(css("strong", text: "2. Tobias & Noor"))
+      tab.press("e")
+      tab.back()
+    }
+    :another_visit => {
+      tab.visit("/?wedding=2")
+      tab.visit("/?wedding=1")
+    }
+  }
+}
+
+test "whatever the last move was, a wedding that's left is found as it was, unless it was docked" {
+  set_time_limit(2m)
+  last = each(Move.all)
+  var rng = random.new(Int(last))
+  tab = open_tab("/?wedding=1")
+  tab.set_frame_rate(5)
+  tab.click("Music")
+  opening = arrangement(tab)
+  make_the_match(tab)
+  for move in List.filled_by(4, _ => Move.all[rng.below(Move.all.size)]) + [last] {
+    make(tab, move)
+  }
+
+  expected = if tab.is_visible("Dock and dance") { arrangement(tab) } else { opening }
+  go_and_return(tab, Absence.all[Int(last) % Absence.all.size])
+  expect arrangement(tab) == expected
+}
+
 test "docking or undoing in the middle of a drag ends the drag" {
   tab = open_tab("/")
   make_the_match(tab)
