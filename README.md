@@ -15,7 +15,7 @@ It's written in Stet, and drawn in HTML and SVG. Stet's pages are experimental, 
 2. **Shave.** Tap a tile to shave it, and again to restore it. Overlaps are striped, and each tap on one passes the loss along: to the green family, to the purple one, and then to neither. The keyboard reaches overlaps and shaved tiles, with Tab and Enter, but not other land.
 3. **Dance.** Dock once nothing overlaps. Matching the page's best earns three rings, and four fifths of it earns two.
 
-There are 1,200 weddings, which grow through the first twelve. Each has its own address, such as `?wedding=7`, to send to a friend. Hints trace the page's best seam, and cost nothing. The album keeps your longest dance at each wedding in this browser, but an arrangement that hasn't been docked isn't saved.
+There are 1,200 weddings, which grow through the first twelve. Each has its own address, such as `?wedding=7`, to send to a friend. Hints trace the page's best seam, and cost nothing. The album keeps your longest dance at each wedding in this browser, and a wedding that you leave without docking is as you left it when you come back.
 
 ## The rules
 
@@ -36,6 +36,7 @@ Where the brief is silent:
 - The page tries every pose, with every way of sharing out the overlap. It doesn't try cuts outside the overlap, so its best is only the best that it found, and there's a verdict for beating it.
 - A saved dance counts only if its moves replay to the length that was saved. Otherwise its card says "Not yet wed", and the next dance takes its place.
 - A saved dance that can't be read at all is left out, and the others stay. If the saved text isn't even JSON, the album starts empty. Either way, the next save keeps the old text in the browser's storage, under the album's key with `.replaced` or `.unread` after it.
+- An arrangement is saved as a draft at each move, without its undo steps or hints, and the draft goes when it's docked. If two tabs have the same wedding, the later move wins. A draft that can't be saved is only missed at the next visit, since the page doesn't report it.
 - An address that names no wedding opens the first that has nothing saved. That choice alone doesn't replay the album, which would slow the page's opening.
 
 ## What's proved
@@ -83,7 +84,7 @@ The album:
 |-|-|
 | rules/ | The game, with no page in it. `realm` and `docking` hold the brief's rules, `matchmaker` is the search, and `wilds` grows the realms |
 | scene/ | Drawings, made from plain values |
-| game, camera, pointer, procession, address, keepsakes | The page's state |
+| game, camera, pointer, procession, address, keepsakes, drafts | The page's state |
 | app, stage, marks, panel, score, hints, gallery, help, band | Its views |
 | commands, words | The keys, and the sentences |
 

@@ -1,6 +1,7 @@
 // The wedding that's open, and how the player has arranged it.
 import extra/undo
 import ./address
+import ./drafts
 import ./keepsakes
 import ./rules/courtship { Courtship, Outcome }
 import ./rules/docking { Docking }
@@ -18,7 +19,7 @@ pub type Phase = arranging | docked(Docking) | shown_best(Docking)
 
 pub var wedding = Wedding(address.asked_for else keepsakes.album.next_to_play())
 pub var phase = Phase.arranging
-pub var courtship = opening(@wedding)
+pub var courtship = as_left(@wedding)
 var history = undo.History<Courtship>.new()
 
 // While the visitor is being dragged, this is how things stood when it was picked up.
@@ -68,13 +69,28 @@ fn opening(wedding: Wedding) -> Courtship {
   wedding.opening(if height > width { Hex { q: -1, r: 2 } } else { Hex { q: 1 } })
 }
 
+fn as_left(wedding: Wedding) -> Courtship {
+  if drafts.at(wedding) is some(draft) and is_tethered(draft) { draft } else { opening(wedding) }
+}
+
+// An arrangement is kept until it's docked. From then on it's for the album to keep.
+task keep_draft {
+  restart on @courtship, @is_arranging
+
+  if @is_arranging and @courtship != opening(@wedding) {
+    drafts.save(@wedding, @courtship)
+  } else {
+    drafts.discard(@wedding)
+  }
+}
+
 pub fn open(number: Number) {
   if number == @wedding.number { return }
   @wedding = Wedding(number)
   @phase = :arranging
   @before_drag = none
   @history.clear()
-  replace_with(opening(@wedding))
+  replace_with(as_left(@wedding))
 }
 
 // Each change is one step to undo, except that a whole drag is one.
@@ -89,10 +105,14 @@ fn replace_with(take next: Courtship) {
   @outcome = Outcome {}
 }
 
+fn is_tethered(courtship: Courtship) -> Bool {
+  courtship.pivot().distance_to(middle(courtship.home.chart.land)) <= tether
+}
+
 pub fn slide(step: Hex) {
   var next = @courtship
   next.slide_by(step)
-  if next.pivot().distance_to(middle(next.home.chart.land)) <= tether { arrange(next) }
+  if is_tethered(next) { arrange(next) }
 }
 
 pub fn turn(sixths: Int) {

@@ -1,5 +1,7 @@
 import test_tabs { css, open_tab }
-import ./player { allowances, dock_and_skip, gauges, make_a_poor_match, make_the_match }
+import ./player {
+  allowances, dock_and_skip, gauges, make_a_poor_match, make_the_match, visitor_stance,
+}
 
 with test_tabs
 
@@ -46,6 +48,37 @@ test "a fit that hasn't been docked is still there after a reload" {
   tab.reload()
   expect gauges(tab) == ["17 steps", "17 steps"] and tab.is_enabled("Dock and dance")
   expect allowances(tab) == ["Can spare 0 of 1 tile", "Can spare 0 of 1 tile"]
+}
+
+test "a draft that's damaged, or has the visitor out of reach, gives way to the opening" {
+  tab = open_tab("/")
+  cuts = `"home_cuts":[],"visitor_cuts":[]}`
+  draft = each(
+    "\{broken",
+    `{"pose":{"at":{"q":40}},` + cuts,
+    `{"pose":{"at":{"q":9223372036854775807}},` + cuts,
+  )
+  tab.store(:local, "wedding-islands.draft.1", draft)
+  tab.reload()
+  expect visitor_stance(tab) == (8, 3, 120.0)
+}
+
+test "an edited draft can't take a landmark, or more land than a family allows" {
+  tab = open_tab("/")
+  draft = `{"pose":{},"home_cuts":[{"q":3,"r":2},{"q":1,"r":4},{"q":1,"r":0}],"visitor_cuts":[]}`
+  tab.store(:local, "wedding-islands.draft.1", draft)
+  tab.reload()
+  expect tab.count(css(".scar")) == 1 and tab.is_visible("Given up by Applemere, column 1, row 4")
+}
+
+test "a tab that's only looked at doesn't undo another tab's fit" {
+  idle = open_tab("/?wedding=1")
+  busy = open_tab("/?wedding=1")
+  make_the_match(busy)
+  idle.click("Ask for a hint")
+  idle.visit("/?wedding=2")
+  busy.reload()
+  expect gauges(busy) == ["17 steps", "17 steps"]
 }
 
 test "two tabs don't overwrite each other's longer dance" {

@@ -3,8 +3,8 @@ import json { Json }
 import ./courtship { Courtship }
 import ./docking { Docking, the_same_land_docks_alike }
 import ./hex { Hex, Pose }
+import ./moves { Moves, is_in_reach }
 import ./published { best_steps }
-import ./realm { Realm }
 import ./wedding { Number, Wedding }
 
 // A docking is kept as the moves that made it, so it goes through the rules again when it's read.
@@ -20,9 +20,6 @@ fn Keepsake.of(docking: Docking, best: Size) -> Keepsake {
   Courtship { home, visitor, pose } = docking.courtship
   Keepsake { steps: docking.steps(), best, pose, home_cuts: home.cuts, visitor_cuts: visitor.cuts }
 }
-
-// No wedding docks this far out, and a place that's much further could overflow.
-fn is_in_reach(pose: Pose) -> Bool { -999 <= pose.at.q <= 999 and -999 <= pose.at.r <= 999 }
 
 // The keepsake was made from this docking of the wedding's realms.
 spec fn Keepsake.is_of(self, docking: Docking, wedding: Wedding) -> Bool {
@@ -45,13 +42,8 @@ fn Keepsake.replayed(self, wedding: Wedding) -> Docking? {
     if @is_of(original, wedding) and is_in_reach(@pose) { result is not none }
   }
 
-  if not is_in_reach(@pose) { return none }
-  courtship = Courtship {
-    home: Realm.with_cuts(wedding.home, @home_cuts),
-    visitor: Realm.with_cuts(wedding.visitor, @visitor_cuts),
-    pose: @pose,
-  }
-
+  moves = Moves { pose: @pose, home_cuts: @home_cuts, visitor_cuts: @visitor_cuts }
+  courtship = try moves.replayed(wedding)
   prove every original: Docking {
     if @is_of(original, wedding) and courtship.visiting_land() returns _ {
       original.is_a_best_seam_for(courtship)
