@@ -36,6 +36,12 @@ test "the page fits a phone, either way up" {
   expect not tab.bounding_box(css(".stage")).overlaps(tab.bounding_box(css(".panel")))
 }
 
+test "there's room for the Dock button on half of a phone's screen" {
+  tab = open_tab("/")
+  tab.resize(360, 370)
+  expect tab.bounding_box(css(".panel")).height >= tab.bounding_box("Dock and dance").height
+}
+
 test "nothing that's clicked at random breaks the page" {
   set_time_limit(120s)
   tab = open_tab("/")
