@@ -1,4 +1,4 @@
-import test_tabs { css, open_tab }
+import test_tabs { BoundingBox, BrowserTab, css, open_tab }
 import ./player { make_the_match }
 
 with test_tabs
@@ -40,6 +40,43 @@ test "there's room for the Dock button on half of a phone's screen" {
   tab = open_tab("/")
   tab.resize(360, 370)
   expect tab.bounding_box(css(".panel")).height >= tab.bounding_box("Dock and dance").height
+}
+
+// The sizes lie on both sides of each place where the style sheets change the layout, and this
+// wedding has the longest names.
+test "in a window of any size, nothing is cut off" {
+  set_time_limit(120s)
+  tab = open_tab("/?wedding=36")
+  tab.set_frame_rate(2)
+  var faults = List<Text>()
+  for width in [320, 560, 561, 800, 801, 1280] {
+    for height in [256, 560, 561, 800] {
+      tab.resize(width, height)
+      faults.append(cut_off(tab).map(part => "{part} at {width} by {height}"))
+    }
+  }
+
+  expect faults == []
+}
+
+// The panel may scroll up and down, so long as a whole button fits in it.
+fn cut_off(tab: BrowserTab) -> List<Text> {
+  (stage, panel) = (tab.bounding_box(css(".stage")), tab.bounding_box(css(".panel")))
+  var parts = List<Text>()
+  if not is_inside(tab.bounding_box(css(".helm")), stage) { parts.push("the helm") }
+  if tab.bounding_boxes(css(".panel button")).any(button => button.height > panel.height) {
+    parts.push("the panel's buttons")
+  }
+
+  if tab.overflows_horizontally(css("html, .panel, .family")) { parts.push("the right side") }
+  parts
+}
+
+fn is_inside(inner: BoundingBox, outer: BoundingBox) -> Bool {
+  outer.x <= inner.x
+    and inner.x + inner.width <= outer.x + outer.width
+    and outer.y <= inner.y
+    and inner.y + inner.height <= outer.y + outer.height
 }
 
 test "nothing that's clicked at random breaks the page" {
