@@ -24,7 +24,7 @@ main {
 }
 
 .stage { grid-area: stage; }
-.panel { grid-area: panel; }
+.panel { grid-area: panel; background: var(--paper); }
 
 h1, h2, h3 { margin: 0; font-family: var(--font-heading); }
 
@@ -32,6 +32,9 @@ h1, h2, h3 { margin: 0; font-family: var(--font-heading); }
   main { grid-template-columns: 19rem minmax(0, 1fr); }
 }
 
+/* In a window that's too short for both the sky and some of the panel, the page scrolls. */
 @media (max-width: 800px) and (min-height: 561px), (max-width: 560px) {
-  main { grid-template: "header" auto "stage" minmax(19rem, 1fr) "panel" auto / minmax(0, 1fr); }
+  main {
+    grid-template: "header" auto "stage" minmax(19rem, 1fr) "panel" minmax(6rem, auto) / minmax(0, 1fr);
+  }
 }

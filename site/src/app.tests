@@ -63,7 +63,10 @@ test "in a window of any size, nothing is cut off" {
 fn cut_off(tab: BrowserTab) -> List<Text> {
   (stage, panel) = (tab.bounding_box(css(".stage")), tab.bounding_box(css(".panel")))
   var parts = List<Text>()
-  if not is_inside(tab.bounding_box(css(".helm")), stage) { parts.push("the helm") }
+  if not tab.bounding_boxes(css(".helm, .helm button")).all(box => is_inside(box, stage)) {
+    parts.push("the helm")
+  }
+
   if tab.bounding_boxes(css(".panel button")).any(button => button.height > panel.height) {
     parts.push("the panel's buttons")
   }

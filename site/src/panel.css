@@ -25,10 +25,9 @@ p { margin: 0; }
 @media (max-width: 800px), (max-height: 560px) {
   .panel { gap: 0.6rem; padding: 0.6rem 0.8rem 0.8rem; }
   .families { grid-template-columns: 1fr 1fr; }
-  .family { padding: 0.35rem 0.5rem; }
+  .family { display: flex; flex-wrap: wrap; justify-content: space-between; padding: 0.35rem 0.5rem; }
   .family h3 { font-size: 0.95rem; }
-  .family p { grid-column: 1 / 3; font-size: 0.8rem; }
-  .tokens { grid-area: 1 / 2; }
+  .family p { order: 1; width: 100%; font-size: 0.8rem; }
   .token { width: 0.8rem; }
   .primer { display: none; }
 }

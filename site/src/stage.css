@@ -33,6 +33,7 @@
   display: flex;
   gap: 0.25rem;
   justify-self: center;
+  max-width: 100%;
   margin-bottom: 1rem;
   padding: 0.3rem;
   border-radius: 2rem;
@@ -40,7 +41,7 @@
   box-shadow: 0 4px 18px #3d2f4533;
 }
 
-.helm button { min-height: 2.6rem; border: 0; border-radius: 2rem; background: none; box-shadow: none; }
+.helm button { flex-shrink: 1; min-width: 0; min-height: 2.6rem; border: 0; border-radius: 2rem; background: none; box-shadow: none; }
 .helm button:hover:enabled { background: #f6e7d6; }
 
 @media (max-width: 800px), (max-height: 560px) {
