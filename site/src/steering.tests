@@ -50,6 +50,16 @@ test "a drag follows the pointer, and is undone as one step" {
   expect visitor_stance(tab) == (8, 3, 120.0) and tab.is_disabled("Undo")
 }
 
+test "a drag can begin at the top of the sky" {
+  tab = open_tab("/")
+  expect visitor_stance(tab) == (8, 3, 120.0)
+  tab.point_at(css(".stage"), 40.0, 30.0)
+  tab.pointer_down()
+  tab.point_at(css(".stage"), 200.0, 30.0)
+  tab.pointer_up()
+  expect visitor_stance(tab) == (11, 3, 120.0)
+}
+
 test "Escape drops a drag, and the pointer then moves nothing" {
   tab = open_tab("/")
   point_at(tab, 8, 3)
