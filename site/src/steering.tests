@@ -60,6 +60,27 @@ test "a drag can begin at the top of the sky" {
   expect visitor_stance(tab) == (11, 3, 120.0)
 }
 
+test "every corner, side and the middle of the sky takes a drag, on a desk or a phone" {
+  set_time_limit(120s)
+  tab = open_tab("/")
+  tab.set_frame_rate(5)
+  (width, height) = each((1280, 800), (360, 700))
+  tab.resize(width, height)
+  sky = tab.bounding_box(css(".stage"))
+  var dead = List<(F64, F64)>()
+  for x in [2.0, sky.width / 2.0, sky.width - 2.0] {
+    for y in [2.0, sky.height / 2.0, sky.height - 2.0] {
+      tab.point_at(css(".stage"), x, y)
+      tab.pointer_down()
+      tab.point_at(css(".stage"), sky.width / 4.0, sky.height / 4.0)
+      tab.pointer_up()
+      if tab.is_enabled("Undo") { tab.click("Undo") } else { dead.push((x, y)) }
+    }
+  }
+
+  expect dead == []
+}
+
 test "Escape drops a drag, and the pointer then moves nothing" {
   tab = open_tab("/")
   point_at(tab, 8, 3)
