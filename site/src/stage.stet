@@ -37,6 +37,8 @@ pub view Stage() {
         pointer.roll(event.dy)
       }
     >
+      // This takes the pointer in the sky above and below the drawing's own box.
+      <rect x="-9999" y="-9999" width="19998" height="19998" fill="transparent"/>
       <Realms/>
     </svg>
     if game.is_arranging { <Helm/> }
