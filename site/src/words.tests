@@ -1,4 +1,6 @@
-import ./rules/samples { at, two_bars }
+import ./rules/hex { Pose }
+import ./rules/realm { Realm }
+import ./rules/samples { at, realm_of, two_bars }
 
 test "land that falls with a cut is mentioned, whether or not it can be paid for" {
   var generous = two_bars(at(0, 5)), thrifty = two_bars(at(0, 5), allowance: 1)
@@ -6,6 +8,13 @@ test "land that falls with a cut is mentioned, whether or not it can be paid for
     == "Applemere gives up 2 tiles, counting the land that fell with the cut."
   expect report(1, thrifty.trim_at(at(2, 5)))
     == "That cut would cost Heatherhigh 2 tiles, and it can spare 1."
+}
+
+test "a fit isn't called affordable because both families have given up the same place" {
+  tip = at(2, 0)
+  realm = Realm.with_cuts(realm_of("T o o", 1).chart, [tip])
+  expect advice(1, Courtship { home: realm, visitor: realm, pose: Pose {} }, 0, 17)
+    == "2 tiles overlap, which is more than the families can spare. Try another fit."
 }
 
 test "a dance is compared with the page's best in words" {
