@@ -17,6 +17,22 @@ test "a fit isn't called affordable because both families have given up the same
     == "2 tiles overlap, which is more than the families can spare. Try another fit."
 }
 
+fn is_called_hopeless(courtship: Courtship) -> Bool {
+  advice(1, courtship, 0, 17).ends_with("Try another fit.")
+}
+
+test "a fit is called hopeless just when it would be with all the land restored" {
+  chart = realm_of("T o o\n o o", each(1, 2)).chart
+  home = Realm.with_cuts(chart, [each(chart.land)])
+  visitor = Realm.with_cuts(chart, [each(chart.land)])
+  for i in 0..6 * 7 * 7 {
+    pose = Pose { turn: i % 6, at: at(i / 6 % 7 - 3, i / 6 / 7 - 3) }
+    restored = Courtship { home: Realm(chart), visitor: Realm(chart), pose }
+    expect is_called_hopeless(restored) == (restored.overlaps().size > 2 * chart.allowance)
+    expect is_called_hopeless(Courtship { home, visitor, pose }) == is_called_hopeless(restored)
+  }
+}
+
 test "a dance is compared with the page's best in words" {
   expect comparison(18, 17) == "You beat the page's best by 1 step."
   expect comparison(17, 17) == "The page found no longer seam than yours."
