@@ -37,7 +37,7 @@ pub fn advice(number: Number, courtship: Courtship, stretch: Int, best: Int) -> 
   overlaps = courtship.overlaps().size
   spare = courtship.home.allowance_left() + courtship.visitor.allowance_left()
   overlap = overlaps.with_noun("tile overlaps", "tiles overlap")
-  if overlaps > spare + courtship.idle_scars() {
+  if courtship.is_hopeless() {
     "{overlap}, which is more than the families can spare. Try another fit."
   } else if overlaps > spare {
     "{overlap}. To pay for that, first restore the land that was shaved elsewhere."

@@ -64,11 +64,10 @@ pub fn Courtship.scars(self, family: Family) -> List<Hex> {
   @realm(family).lost().map(tile => @pose_of(family).place(tile))
 }
 
-// How many tiles have been given up that wouldn't overlap anything, as the realms lie now.
-pub fn Courtship.idle_scars(self) -> Int {
-  visiting = @visiting_land()
-  @scars(:home).count(place => not visiting.has(place))
-    + @scars(:visitor).count(place => not @home.land.has(place))
+// With nothing shaved, more tiles would overlap than the two allowances come to.
+pub fn Courtship.is_hopeless(self) -> Bool {
+  overlaps = @visitor.chart.land.count(tile => @home.chart.land.has(@pose.place(tile)))
+  overlaps > @home.chart.allowance + @visitor.chart.allowance
 }
 
 // The fewest sides to cross from one realm to the other. It's 1 if they touch, and 0 if they
