@@ -53,10 +53,11 @@ The brief's rules are claims on the types `Realm` and `Docking`, so they cover t
 Moves:
 
 - A cut is allowed just when its tile is on the coast, and the family could do without it and still keep its landmarks on one piece of land, within its allowance.
-- A refused cut changes nothing, and its reason is true. If it's too costly, the cost that's quoted is more than the family has left and is never overstated, but that it's exact is only tested. A cut that's allowed takes its tile, and otherwise only land that no longer touches what's left.
-- Restoring a tile brings it back, and never costs any land. Which other cuts it takes back is only tested.
+- A refused cut changes nothing, and its reason is true. If it's too costly, the cost that's quoted is exact, and is more than the family has left. A cut that's allowed takes its tile, and otherwise only land that no longer touches what's left.
+- Restoring a tile brings it back, and never costs any land. It only takes back another cut if that would now be refused, or would take the tile away again.
 - A tap costs only the family that it names, and the cost that it reports is the number of tiles that went. It's the tapped tile that goes or comes back.
-- A tap that shaves and restores nothing changes nothing. That only happens where neither family has lost that tile or can spare it. Whose turn it is to give way, and which objections a tap reports, are only tested.
+- A tap that shaves and restores nothing changes nothing. That only happens where neither family has lost that tile or can spare it.
+- The loss passes from the green family to the purple one and then to neither, skipping one that can't spare its tile. A tap names just the families that were asked and refused. That it passes on each one's reason unchanged is only tested.
 - Turning and sliding leave both realms' land alone, and never stretch or mirror a realm. The visitor turns about a fixed point, and slides by the step that it's given.
 
 Docking and scoring:

@@ -148,6 +148,42 @@ pub fn Courtship.trim_at(edit self, place: Hex) -> Outcome {
     }
   }
 
+  // The turns come in order. A tile that has gone comes back, the home family's first, and then the
+  // next family that can spare its own gives way.
+  claim if @pose.tile_at(place) returns tile {
+    result.restored
+      == if (old @home).lost().has(place) {
+        some(Family.home)
+      } else if (old @visitor).lost().has(tile) {
+        some(Family.visitor)
+      } else {
+        none
+      }
+  }
+
+  claim if @pose.tile_at(place) returns tile {
+    (result.shaved == :home) == (result.restored is none and (old @home).can_spare(place))
+      and (result.shaved == :visitor)
+        == (result.restored != :visitor
+          and result.shaved != :home
+          and (old @visitor).can_spare(tile))
+  }
+
+  // A family objects just when its turn came, and it has a tile there that it can't spare.
+  claim every family: Family {
+    if @pose_of(family).tile_at(place) returns tile {
+      spec was_asked = if family == :home {
+        result.restored is none
+      } else {
+        result.restored != :visitor and result.shaved != :home
+      }
+
+      spec before = (old self).realm(family)
+      result.objections.any(objection => objection.family == family)
+        == (was_asked and before.land.has(tile) and not before.can_spare(tile))
+    }
+  }
+
   var outcome = Outcome { restored: Family.all.first_where(family => @scars(family).has(place)) }
   if outcome.restored is some(family) {
     @realm(family).restore(@pose_of(family).tile_at(place))

@@ -111,6 +111,14 @@ pub fn Realm.shave(edit self, tile: Hex) fails Refusal {
     }
   }
 
+  claim if fails :too_costly(cost, _) {
+    any kept: List<Hex> {
+      (old self).holds_without(tile, kept)
+        and has_no_repeats(kept)
+        and @land.size - kept.size == cost
+    }
+  }
+
   if not @land.has(tile) { fail Refusal.no_land }
   if @chart.landmark_on(tile) is some(landmark) { fail Refusal.removes(landmark) }
   if not is_coast(tile, @land) { fail Refusal.inland }
@@ -154,11 +162,21 @@ pub spec fn Realm.is_made_by(self, chart: Chart, cuts: [Hex]) -> Bool {
   @chart == chart and @cuts == cuts
 }
 
+// The family would allow this cut, and would still have the tile `sparing` afterward.
+spec fn Realm.can_spare_keeping(self, cut: Hex, sparing: Hex?) -> Bool {
+  @can_spare(cut)
+    and if sparing is some(tile) {
+      any kept: List<Hex> { @holds_without(cut, kept) and kept.has(tile) }
+    }
+}
+
 // A realm with as many of these cuts as its family allows, leaving out any that would take the
 // tile `sparing`. One cut can open the way to another, so their order doesn't matter.
 pub fn Realm.with_cuts(chart: Chart, cuts: [Hex], sparing: Hex? = none) -> Realm {
   claim result.chart == chart and result.lost_only_to(cuts)
   claim if sparing is some(tile) and chart.land.has(tile) { result.land.has(tile) }
+
+  claim every cut in cuts { not result.can_spare_keeping(cut, sparing) }
 
   // A realm's own cuts make that realm again.
   claim every original: Realm {
@@ -176,6 +194,10 @@ pub fn Realm.with_cuts(chart: Chart, cuts: [Hex], sparing: Hex? = none) -> Realm
     for at, cut in cuts {
       invariant realm.chart == chart and realm.lost_only_to(cuts)
       invariant if is_replay { realm.is_without(cuts[..at]) }
+      invariant realm.cuts.size >= made
+      invariant if realm.cuts.size == made {
+        every tried in cuts[..at] { not realm.can_spare_keeping(tried, sparing) }
+      }
 
       prove if is_replay and realm.land.has(cut) { realm.can_spare(cut) } by {
         cuts_can_be_made_again(realm, cuts, at)
@@ -196,6 +218,9 @@ pub fn Realm.restore(edit self, tile: Hex) {
   claim @chart == old @chart
   claim if @chart.land.has(tile) { @land.has(tile) }
   claim is_within(old @land, @land)
+
+  // A cut is only taken back if it would now be refused, or would take the tile away again.
+  claim every cut in old @cuts { not @can_spare_keeping(cut, tile) }
 
   prove is_within(@land, uncut(@chart, @cuts)) and @land.has(@chart.seat())
   self = Realm.with_cuts(@chart, @cuts, sparing: tile)
