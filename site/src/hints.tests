@@ -1,5 +1,9 @@
+import json
 import test_tabs { BrowserTab, css, open_tab, wait }
-import ./player { ends_of, fly_to_the_fit, press_keys }
+import ./player { ends_of, fly_to_the_fit, numbers_of, press_keys, visitor_stance }
+import ./rules/matchmaker { best_docking }
+import ./rules/moves { Moves }
+import ./rules/wedding { Wedding }
 
 with test_tabs
 
@@ -26,6 +30,22 @@ test "the hearts meet when the realms fit" {
   expect not hearts_meet(tab)
   fly_to_the_fit(tab)
   expect hearts_meet(tab)
+}
+
+// The first wedding fits unturned, and the second only after five sixths of a turn.
+test "the hearts meet, both upright, in a fit that has to be turned" {
+  tab = open_tab("/?wedding=2")
+  press_keys(tab, "h h")
+  expect not hearts_meet(tab)
+  wedding = Wedding(2)
+  best = best_docking(wedding.home, wedding.visitor).courtship
+  expect best.pose.turn == 5
+  tab.store(:local, "wedding-islands.draft.2", json.encode(Moves.of(best)))
+  tab.reload()
+  press_keys(tab, "h h")
+  expect hearts_meet(tab) and visitor_stance(tab).2 == 300.0
+  expect numbers_of(tab, ".visitor .heart", "transform")[2] == -300.0
+  expect numbers_of(tab, ".home .heart", "transform")[2] == 0.0
 }
 
 test "a hint doesn't spoil the next wedding" {
