@@ -46,7 +46,7 @@ These hold for any realms and any sequence of moves, for calls that return. Noth
 The brief's rules are claims on the types `Realm` and `Docking`, so they cover the page's own search and a dance that's replayed from the album too.
 
 - Docked realms have no tile in common.
-- A docking's seam is one unbroken line of contact, in which no side counts twice, and no such line is longer.
+- A docking's seam is one unbroken line of contact, in which no side counts twice, and no such line is longer. Two sides join just when they lie between three tiles that all touch.
 - A realm has never lost more tiles than its own allowance, however they went, and has never gained any. No tile counts twice.
 - Every landmark is still on its realm's land, and that land is in one piece.
 

@@ -1,6 +1,6 @@
 // Where two pieces of land meet.
-import ./edge { Edge, is_line, longest_line, never_forks }
-import ./hex { Hex, Side }
+import ./edge { Edge, is_line, leads_to, longest_line, never_forks }
+import ./hex { Hex, Side, touch }
 
 pub spec fn are_apart(home: [Hex], visitor: [Hex]) -> Bool {
   every tile in home { not visitor.has(tile) }
@@ -16,6 +16,15 @@ pub spec fn is_contact(edge: Edge, home: [Hex], visitor: [Hex]) -> Bool {
 // One continuous stretch of contact.
 pub spec fn is_stretch(edges: [Edge], home: [Hex], visitor: [Hex]) -> Bool {
   is_line(edges) and every edge in edges { is_contact(edge, home, visitor) }
+}
+
+// What "continuous" means, without the tables of sides that `leads_to` shares with the code. Two
+// contacts join just when they lie between three tiles that all touch.
+pub proof fn contacts_join_at_corners(a: Edge, b: Edge, home: [Hex], visitor: [Hex]) {
+  require are_apart(home, visitor) and is_contact(a, home, visitor) and is_contact(b, home, visitor)
+  claim (leads_to(a, b) or leads_to(b, a))
+    == ((a.tile == b.tile and touch(a.beyond(), b.beyond()))
+      or (a.beyond() == b.beyond() and touch(a.tile, b.tile)))
 }
 
 pub spec fn is_longest_stretch(edges: [Edge], home: [Hex], visitor: [Hex]) -> Bool {
