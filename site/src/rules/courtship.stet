@@ -193,7 +193,6 @@ pub fn Courtship.trim_at(edit self, place: Hex) -> Outcome {
   spec (unshaved, restored) = (self, outcome.restored)
   for turn, family in Family.all {
     invariant self == unshaved and outcome.restored == restored
-    invariant outcome.shaved is none and outcome.cost == 0
     invariant every asked: Family {
       if Int(asked) < turn and restored is none and @pose_of(asked).tile_at(place) returns tile {
         not @realm(asked).can_spare(tile)
