@@ -86,6 +86,18 @@ test "a finger that just misses a small overlap still shaves it" {
   expect tab.count(css(".overlap")) == 1
 }
 
+test "a finger on the very middle of a tile shaves it, even beside one that's been shaved" {
+  tab = open_tab("/?wedding=12")
+  tab.resize(360, 700)
+  tap_at(tab, -3, 4)
+  expect tab.count(css(".scar")) == 1
+
+  // This is the center of (-2, 3).
+  tab.finger_down(css(".realms"), -17.3, 90.0)
+  tab.finger_up()
+  expect tab.count(css(".scar")) == 2
+}
+
 test "a fit isn't called hopeless just because the allowance was spent elsewhere" {
   tab = open_tab("/")
   tap_at(tab, 1, 0)
