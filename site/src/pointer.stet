@@ -3,7 +3,7 @@ import extra/gestures
 import ./camera
 import ./game
 import ./rules/hex { Hex }
-import ./scene/plane { Point, center_of, tile_under }
+import ./scene/plane { Point, center_of, tile_aimed_at, tile_under }
 
 // How far a finger may miss an overlap by, in pixels.
 const finger_reach = 20.0
@@ -21,8 +21,7 @@ fn box_of(event: PointerEvent) -> Point { Point { x: event.width, y: event.heigh
 fn place_of(event: PointerEvent) -> Hex {
   point = camera.frame.point_at(Point { x: event.x, y: event.y }, box_of(event))
   reach = if event.touch { finger_reach * camera.frame.units_per_pixel(box_of(event)) } else { 0.0 }
-  near = game.spots.filter(spot => (center_of(spot) - point).length() < reach)
-  near.min_by(spot => (center_of(spot) - point).length()) else tile_under(point)
+  tile_aimed_at(point, game.spots, reach)
 }
 
 pub fn press(event: PointerEvent) {

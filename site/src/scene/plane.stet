@@ -24,6 +24,12 @@ pub fn tile_under(point: Point) -> Hex {
   ([guess] + guess.neighbors()).min_by(tile => (center_of(tile) - point).length()) else guess
 }
 
+// The nearest of the likely tiles whose center is within reach, or else the tile under the point.
+pub fn tile_aimed_at(point: Point, likely: [Hex], reach: F64) -> Hex {
+  near = likely.filter(tile => (center_of(tile) - point).length() < reach)
+  near.min_by(tile => (center_of(tile) - point).length()) else tile_under(point)
+}
+
 pub fn Point.length(self) -> F64 { @x.hypot(@y) }
 
 pub fn Point.toward(self, other: Point, share: F64) -> Point { self + (other - self) * share }

@@ -1,8 +1,19 @@
 import ../rules/edge { Edge }
+import ../rules/hex { Side }
 
 test "every point near a tile's center is in that tile" (q: i8, r: i8, degrees: u16) {
   tile = Hex { q, r }
   expect tile_under(center_of(tile) + Point { x: 17.0 }.rotated(F64(degrees))) == tile
+}
+
+test "a tap on the middle half of a tile goes to that tile, at any zoom" (
+  likely: List<Side>,
+  reach: u8,
+  degrees: u16,
+) {
+  tile = Hex { q: 2, r: -1 }
+  point = center_of(tile) + Point { x: each(0.0, 8.5) }.rotated(F64(degrees))
+  expect tile_aimed_at(point, likely.map(side => tile.across(side)), F64(reach)) == tile
 }
 
 test "a turn of the grid is sixty degrees of the picture" {
