@@ -25,8 +25,9 @@ pub fn tile_under(point: Point) -> Hex {
 }
 
 // The nearest of the likely tiles whose center is within reach, or else the tile under the point.
+// The reach stops short of the middle half of the next tile, or that one couldn't be tapped.
 pub fn tile_aimed_at(point: Point, likely: [Hex], reach: F64) -> Hex {
-  near = likely.filter(tile => (center_of(tile) - point).length() < reach)
+  near = likely.filter(tile => (center_of(tile) - point).length() < min(reach, 0.75 * tile_width))
   near.min_by(tile => (center_of(tile) - point).length()) else tile_under(point)
 }
 
