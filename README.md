@@ -9,10 +9,19 @@ It's written in Stet, and drawn in HTML and SVG. Stet's pages are experimental, 
     stet prove
     stet release        # writes the site to site/dist
 
+## Questions for the owner
+
+The brief doesn't settle these.
+
+- **Should the page's best be beatable?** A one-off search that also tried cuts outside the overlap found nothing longer at any of the 1,200 weddings, so nobody should expect to see the verdict for beating it. A weaker search would bring it within reach.
+- **Should the keyboard have a cursor for all the land?** It shaves other land only by way of an overlap: fly the visitor over the tile, shave it, and fly off. No wedding's best needs that.
+- **Should the bare address replay the album?** It skips a wedding whose saved dance has been edited so that it no longer replays, though its card says "Not yet wed". Replaying means growing every saved wedding before the page opens.
+- **Should the album outlast a crash?** It's in the browser's local storage, where a browser that's killed can lose the last minute of saves. Stet has a storage that doesn't, but people's albums would have to be moved there.
+
 ## Playing
 
 1. **Fit.** Drag anywhere in the sky to slide the purple realm, and turn it with the buttons or the wheel. The keys are the arrows, Q and E.
-2. **Shave.** Tap a tile to shave it, and again to restore it. Overlaps are striped, and each tap on one passes the loss along: to the green family, to the purple one, and then to neither. The keyboard reaches overlaps and shaved tiles, with Tab and Enter, but not other land.
+2. **Shave.** Tap a tile to shave it, and again to restore it. Overlaps are striped, and each tap on one passes the loss along: to the green family, to the purple one, and then to neither. The keyboard reaches overlaps and shaved tiles, with Tab and Enter.
 3. **Dance.** Dock once nothing overlaps. Matching the page's best earns three rings, and four fifths of it earns two.
 
 There are 1,200 weddings, which grow through the first twelve. Each has its own address, such as `?wedding=7`, to send to a friend. Hints trace the page's best seam, and cost nothing. The album keeps your longest dance at each wedding in this browser, and a wedding that you leave without docking is as you left it when you come back.
@@ -44,7 +53,7 @@ Where the brief is silent:
 
 These hold for any realms and any sequence of moves, for calls that return. Nothing proves that a call won't panic or that it ends.
 
-The brief's rules are claims on the types `Realm` and `Docking`, so they cover the page's own search and a dance that's replayed from the album too.
+The brief's rules are claims on the types `Realm` and `Docking`, so they cover the page's own search, a draft and a dance that's replayed from the album too.
 
 - Docked realms have no tile in common.
 - A docking's seam is one unbroken line of contact, in which no side counts twice, and no such line is longer. Two sides join just when they lie between three tiles that all touch.
@@ -65,20 +74,21 @@ Docking and scoring:
 
 - Realms that touch without overlapping are never refused a docking.
 - Where realms can dock, the longest stretch that's worked out beforehand is as long as the dance.
-- The opening, the page's best and a dance from the album are all made of the realms of the wedding that they're given.
+- The opening, the page's best, a draft and a dance from the album are all made of the realms of the wedding that they're given.
 - Three rings go to just those dances that are at least as long as the page's best, and a longer dance never earns fewer.
 
-The album:
+The album and the drafts:
 
-- Adding a dance keeps the longer of it and what the saved moves replay to, whatever figures were saved, and leaves other weddings alone. That covers a visitor within 999 rows and columns of where it was grown, which is far beyond any wedding's coast.
-- So a dance that's kept replays to the same length. Its trip through the browser's storage is only tested.
+- Adding a dance keeps the longer of it and what the saved moves replay to, whatever figures were read, and leaves other weddings alone. That covers a visitor within 999 rows and columns of where it was grown, which is far beyond any wedding's coast.
+- So a dance that's kept replays to the same length. Within the same distance, a draft's moves replay to the same pose and the same land.
+- Three things are only tested: when a draft is saved, the trip through the browser's storage, and what's rescued from a damaged album.
 
 ## What's only tested
 
 - How good the page's best is. On small realms it's compared with trying every cut in every pose. At all 1,200 weddings it's matched by a player's taps, and compared with the list that the album's cards use.
 - How realms are grown. A fingerprint pins the land, landmarks and allowances of all 1,200 weddings.
 - That the page hands the rules the right values. After every event in its tests, it's checked that the realms are the open wedding's, that Dock is offered just when they can dock, and that the dance is on the realms as they were arranged. These are the tested claims in `game`, and the released page doesn't check them.
-- All that the page shows and does: the drawing, the figures and messages, dragging, pinching, the keys, undo, the dance and saving, with an album that's been edited or damaged too. The tests check the tune's notes and its switch, but nothing listens to the sound.
+- All that the page shows and does: the drawing, the figures and messages, dragging, pinching, the keys, undo, the dance and saving, with an album or a draft that's been edited or damaged too. The layout is tried in windows from 320 by 256 up. The tests check the tune's notes and its switch, but nothing listens to the sound.
 
 ## The code
 
