@@ -9,20 +9,13 @@ It's written in Stet, and drawn in HTML and SVG. Stet's pages are experimental, 
     stet prove
     stet release        # writes the site to site/dist
 
-## Questions for the owner
-
-The brief doesn't settle these.
-
-- **Should the page's best be beatable?** A one-off search that also tried cuts outside the overlap found nothing longer at any of the 1,200 weddings, so nobody should expect to see the verdict for beating it. A weaker search would bring it within reach.
-- **Should the keyboard have a cursor for all the land?** It shaves other land only by way of an overlap: fly the visitor over the tile, shave it, and fly off. No wedding's best needs that.
-- **Should the bare address replay the album?** It skips a wedding whose saved dance has been edited so that it no longer replays, though its card says "Not yet wed". Replaying means growing every saved wedding before the page opens.
-- **Should the album outlast a crash?** It's in the browser's local storage, where a browser that's killed can lose the last minute of saves. Stet has a storage that doesn't, but people's albums would have to be moved there.
-
 ## Playing
 
 1. **Fit.** Drag anywhere in the sky to slide the purple realm, and turn it with the buttons or the wheel. The keys are the arrows, Q and E.
 2. **Shave.** Tap a tile to shave it, and again to restore it. Overlaps are striped, and each tap on one passes the loss along: to the green family, to the purple one, and then to neither. The keyboard reaches overlaps and shaved tiles, with Tab and Enter.
 3. **Dance.** Dock once nothing overlaps. Matching the page's best earns three rings, and four fifths of it earns two.
+
+A *fit* is the purple realm's turn and place. "Survey this fit", or the key S, finds what it's worth without any tapping, and the wedding's notebook keeps the five best that you've surveyed. Choose an entry to fly there with the survey's cuts made.
 
 There are 1,200 weddings, which grow through the first twelve. Each has its own address, such as `?wedding=7`, to send to a friend. Hints trace the page's best seam, and cost nothing. The album keeps your longest dance at each wedding in this browser, and a wedding that you leave without docking is as you left it when you come back.
 
@@ -48,6 +41,29 @@ Where the brief is silent:
 - A finger that just misses an overlap or a shaved tile still taps it, unless it's on the middle half of another tile.
 - An arrangement is saved as a draft at each move, without its undo steps or hints, and the draft goes when it's docked. If two tabs have the same wedding, the later move wins. A draft that can't be saved is only missed at the next visit, since the page doesn't report it.
 - An address that names no wedding opens the first that has nothing saved. That choice alone doesn't replay the album, which would slow the page's opening.
+
+Surveys:
+
+- A *sharing* makes one family or the other give up each overlapping tile, under the usual rules for cuts. It starts from whole realms, and cuts nothing outside the overlap, though land may fall.
+- A fit's worth is the longest dance of any sharing. Among equals, the survey takes the one that loses the fewest tiles in all. Then it takes the one in which green keeps the first overlapping tile on which they differ, reading rows from the top, left to right. A tile that falls isn't kept.
+- The page gives the worth and each family's loss, or says that the realms don't touch or that no sharing can dock. That stays until the next move. A refused tap, a pinch and a hint aren't moves.
+- A survey moves and shaves nothing, is no step to undo, and costs no rings. It does nothing during a drag or once docked.
+- The page never says to tap or restore land where no sharing can dock. It says so, and suggests another fit.
+
+The notebook:
+
+- It holds five surveyed fits that have a worth, longest first, and among equals the earlier surveyed first. A sixth pushes out the last, and if that's the new one, the page says that it wasn't kept. Surveying a listed fit again changes nothing.
+- An entry is marked while the purple realm is drawn in that fit, whatever has been shaved. Any entry can be struck out, even once docked.
+- Choosing an entry replaces the player's fit and cuts with the survey's, as one step to undo. It does nothing during a drag or once docked. Undo never alters the notebook, and only docking adds to the album.
+- Each wedding has its own notebook in this browser, which its tabs share. Only the fits are saved, and they're surveyed afresh when they're read. An entry that's damaged or has no worth is left out, and the others stay. If the browser won't save the notebook, the page says so.
+- On a small screen the notebook is behind a button, so that it takes nothing from the sky. The hints' hearts are at least 16 pixels wide.
+
+## Limits
+
+- **Nobody should expect to beat the page's best.** A one-off search that also tried cuts outside the overlap found nothing longer at any of the 1,200 weddings.
+- **The keyboard has no cursor for all the land.** It shaves other land only by way of an overlap: fly the visitor over the tile, shave it, and fly off. No wedding's best needs that.
+- **The bare address doesn't replay the album.** So it skips a wedding whose saved dance has been edited so that it no longer replays, though its card says "Not yet wed".
+- **Saves may not outlast a crash.** The album, the drafts and the notebooks are in the browser's local storage, where a browser that's killed can lose the last minute of saves.
 
 ## What's proved
 
