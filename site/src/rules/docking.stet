@@ -55,6 +55,9 @@ pub proof fn the_same_land_docks_alike(docking: Docking, other: Courtship) {
 // The score. The guests take one step for each side of a tile along the seam.
 pub fn Docking.steps(self) -> Size { @seam.size }
 
+// How many tiles a family has given up for this docking, counting those that fell.
+pub fn Docking.loss(self, family: Family) -> Size { @courtship.realm(family).lost().size }
+
 // The stretch that's shown while the realms are being arranged is as long as the dance will be.
 pub proof fn the_preview_is_the_score(docking: Docking) {
   claim if docking.courtship.settled_contacts() returns edges

@@ -2,6 +2,7 @@ import ./docking { Docking }
 import ./matchmaker { best_docking }
 import ./published { best_steps }
 import ./samples { at }
+import ./survey { Survey }
 
 test "the first wedding docks as it's drawn, once each family gives a tile" {
   wedding = Wedding(1)
@@ -35,12 +36,14 @@ fn steps_by_tapping(wedding: Wedding, best: Courtship) -> Int {
   (Docking.of(courtship) catch _ { return 0 }).steps()
 }
 
-test "every wedding's best is as published, and a player can match it by tapping overlaps" {
+test "every wedding's best is as published, and a player can match it by taps or by a survey" {
   set_time_limit(10m)
   wedding = Wedding(each(1..=last_number))
   best = best_docking(wedding.home, wedding.visitor)
   expect best.steps() == best_steps(wedding.number)
   expect steps_by_tapping(wedding, best.courtship) >= best.steps()
+  expect Survey.of(wedding.home, wedding.visitor, best.courtship.pose) is :worth(surveyed)
+    and surveyed.steps() == best.steps()
 }
 
 // These figures came from the search. If they change, saved albums and shared links no longer
