@@ -1,5 +1,5 @@
 import test_tabs { css, open_tab, wait }
-import ./player { allowances, ends_of, fly_to_the_fit, herald, tap_at }
+import ./player { allowances, ends_of, fly_to_the_fit, herald, press_keys, tap_at }
 
 with test_tabs
 
@@ -60,6 +60,12 @@ test "too deep an overlap is called hopeless" {
   tab.press("left")
   expect herald(tab)
     == "8 tiles overlap, which is more than the families can spare. Try another fit."
+}
+
+test "nobody is told to tap where a tower lies on an orchard" {
+  tab = open_tab("/")
+  press_keys(tab, "q left left left")
+  expect herald(tab) == "1 tile overlaps, but no sharing can dock. Look for another fit."
 }
 
 test "all the land can be restored at once, and that can be undone" {

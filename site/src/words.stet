@@ -1,5 +1,6 @@
 // What the page says to the player.
 import ./rules/courtship { Courtship, Objection, Outcome }
+import ./rules/survey { can_be_shared }
 import ./rules/verdict { splendid_from }
 import ./rules/wedding { Number, couple, realm_name }
 
@@ -39,6 +40,9 @@ pub fn advice(number: Number, courtship: Courtship, stretch: Int, best: Int) -> 
   overlap = overlaps.with_noun("tile overlaps", "tiles overlap")
   if courtship.is_hopeless() {
     "{overlap}, which is more than the families can spare. Try another fit."
+  } else if overlaps > 0
+      and not can_be_shared(courtship.home.chart, courtship.visitor.chart, courtship.pose) {
+    "{overlap}, but no sharing can dock. Look for another fit."
   } else if overlaps > spare {
     "{overlap}. To pay for that, first restore the land that was shaved elsewhere."
   } else if overlaps > 0 {

@@ -1,6 +1,8 @@
-import ./rules/hex { Pose }
+import ./rules/hex { Hex, Pose }
 import ./rules/realm { Realm }
 import ./rules/samples { at, realm_of, two_bars }
+import ./rules/survey { Survey }
+import ./rules/wedding { Wedding }
 
 test "land that falls with a cut is mentioned, whether or not it can be paid for" {
   var generous = two_bars(at(0, 5)), thrifty = two_bars(at(0, 5), allowance: 1)
@@ -30,6 +32,20 @@ test "a fit is called hopeless just when it would be with all the land restored"
     restored = Courtship { home: Realm(chart), visitor: Realm(chart), pose }
     expect is_called_hopeless(restored) == (restored.overlaps().size > 2 * chart.allowance)
     expect is_called_hopeless(Courtship { home, visitor, pose }) == is_called_hopeless(restored)
+  }
+}
+
+test "the advice is to tap or restore just where some sharing can dock, whatever's been shaved" {
+  Wedding { home, visitor, .. } = Wedding(1)
+  cuts: List<Hex> = each([], [at(1, 0)], [at(1, 4)])
+  for i in 0..6 * 21 * 21 {
+    pose = Pose { turn: i % 6, at: at(i / 6 % 21 - 10, i / 6 / 21 - 10) }
+    courtship = Courtship { home: Realm.with_cuts(home, cuts), visitor: Realm(visitor), pose }
+    if courtship.overlaps().is_empty() or courtship.is_hopeless() { continue }
+    said = advice(1, courtship, 0, 17)
+    has_worth = Survey.of(home, visitor, pose) is :worth(_)
+    expect (said.contains("Tap") or said.contains("restore")) == has_worth
+    expect said.ends_with("no sharing can dock. Look for another fit.") == not has_worth
   }
 }
 

@@ -10,22 +10,38 @@ pub type Survey = worth(Docking) | apart | no_sharing
 pub fn Survey.of(home: Chart, visitor: Chart, pose: Pose) -> Survey {
   whole = Courtship { home: Realm(home), visitor: Realm(visitor), pose }
   overlap = whole.overlaps().sorted_by(place => (place.r, place.q))
-  match best_sharing(whole, overlap, [], []) {
+  match find_sharing(whole, overlap, [], [], :best) {
     some(docking) => :worth(docking)
     none => if overlap.is_empty() { :apart } else { :no_sharing }
   }
 }
 
-// The best way to share out the rest of the overlap, when its first places have been shared like
-// this. Each family's share is in tiles of its own chart.
-fn best_sharing(whole: Courtship, overlap: [Hex], ours: [Hex], theirs: [Hex]) -> Docking? {
+// Whether the fit has a worth. The page asks at each step of a drag, so this stops at the first
+// sharing that docks.
+pub fn can_be_shared(home: Chart, visitor: Chart, pose: Pose) -> Bool {
+  whole = Courtship { home: Realm(home), visitor: Realm(visitor), pose }
+  find_sharing(whole, whole.overlaps(), [], [], :first) is not none
+}
+
+type Wanted = first | best
+
+// Shares out the rest of the overlap, when its first places have been shared like this. Each
+// family's share is in tiles of its own chart.
+fn find_sharing(
+  whole: Courtship,
+  overlap: [Hex],
+  ours: [Hex],
+  theirs: [Hex],
+  wanted: Wanted,
+) -> Docking? {
   if ours.size > whole.home.chart.allowance or theirs.size > whole.visitor.chart.allowance {
     return none
   }
 
   place = overlap.get(ours.size + theirs.size) else return docked_without(whole, ours, theirs)
-  kept = best_sharing(whole, overlap, ours, theirs + [whole.pose.tile_at(place)])
-  given = best_sharing(whole, overlap, ours + [place], theirs)
+  kept = find_sharing(whole, overlap, ours, theirs + [whole.pose.tile_at(place)], wanted)
+  if wanted == :first and kept is not none { return kept }
+  given = find_sharing(whole, overlap, ours + [place], theirs, wanted)
   (some(a), some(b)) = (kept, given) else return kept else given
   if merit(b, overlap) > merit(a, overlap) { b } else { a }
 }

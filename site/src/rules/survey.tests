@@ -96,13 +96,18 @@ fn model(wedding: Wedding, pose: Pose) -> Figures? {
   all.sorted_by(one => (-one.steps, one.green.size + one.purple.size)).first()
 }
 
+fn compare_with_model(wedding: Wedding, pose: Pose) {
+  expected = model(wedding, pose)
+  expect figures(Survey.of(wedding.home, wedding.visitor, pose)) == expected
+  expect can_be_shared(wedding.home, wedding.visitor, pose) == (expected is not none)
+}
+
 test "at every fit of the first two weddings, the survey agrees with a slow model" {
   set_time_limit(2m)
   wedding = Wedding(each(1, 2))
   turn = each(0..6)
   for i in 0..29 * 29 {
-    pose = Pose { turn, at: at(i % 29 - 14, i / 29 - 14) }
-    expect figures(Survey.of(wedding.home, wedding.visitor, pose)) == model(wedding, pose)
+    compare_with_model(wedding, Pose { turn, at: at(i % 29 - 14, i / 29 - 14) })
   }
 }
 
@@ -115,6 +120,5 @@ test "the survey agrees with the model where any two tiles of any wedding are la
   wedding = Wedding(number)
   (ours, theirs) = (coastline(wedding.home.land), coastline(wedding.visitor.land))
   place = ours[picks.0 % ours.size].tile.minus(theirs[picks.1 % theirs.size].tile.turned(turn))
-  pose = Pose { turn, at: place }
-  expect figures(Survey.of(wedding.home, wedding.visitor, pose)) == model(wedding, pose)
+  compare_with_model(wedding, Pose { turn, at: place })
 }
