@@ -49,7 +49,7 @@ test "in a window of any size, nothing is cut off" {
   tab = open_tab("/?wedding=36")
   tab.set_frame_rate(2)
   var faults = List<Text>()
-  for width in [320, 560, 561, 800, 801, 1280] {
+  for width in [320, 560, 561, 800, 801, 1000, 1001, 1280] {
     for height in [256, 560, 561, 800] {
       tab.resize(width, height)
       faults.append(cut_off(tab).map(part => "{part} at {width} by {height}"))
@@ -67,6 +67,7 @@ fn cut_off(tab: BrowserTab) -> List<Text> {
     parts.push("the helm")
   }
 
+  if tab.overflows_horizontally(css(".helm button")) { parts.push("the helm's words") }
   if tab.bounding_boxes(css(".panel button")).any(button => button.height > panel.height) {
     parts.push("the panel's buttons")
   }

@@ -11,6 +11,7 @@ pub type Order =
   | south
   | turn_left
   | turn_right
+  | survey
   | hint
   | dock
   | undo
@@ -23,6 +24,7 @@ pub const commands: List<Command<Order>> = [
   Command { id: :south, label: "Slide south", keys: "down" },
   Command { id: :turn_left, label: "Turn left", keys: "q" },
   Command { id: :turn_right, label: "Turn right", keys: "e" },
+  Command { id: :survey, label: "Survey this fit", keys: "s" },
   Command { id: :hint, label: "Ask for a hint", keys: "h" },
   Command { id: :dock, label: "Dock and dance", keys: "d" },
   Command { id: :undo, label: "Undo", keys: "mod+z" },
@@ -41,6 +43,7 @@ pub fn hear_key(event: KeyEvent) {
     :south => game.slide(Hex { q: -zigzag, r: 1 })
     :turn_left => game.turn(-1)
     :turn_right => game.turn(1)
+    :survey => game.survey_fit()
     :hint => hints.ask()
     :dock => game.dock()
     :undo => game.take_back()

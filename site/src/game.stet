@@ -9,6 +9,7 @@ import ./rules/edge { longest_line }
 import ./rules/hex { Hex }
 import ./rules/land { middle }
 import ./rules/matchmaker { best_docking }
+import ./rules/survey { Survey }
 import ./rules/wedding { Number, Wedding }
 
 // How many tiles from the home realm's middle the visitor's may be, so that it can't get lost.
@@ -27,6 +28,9 @@ var before_drag: Courtship? = none
 
 // What came of the last tap, until something else happens.
 pub var outcome = Outcome {}
+
+// What the last survey found, until the next move.
+pub var finding: Survey? = none
 
 pub live best = best_docking(@wedding.home, @wedding.visitor)
 
@@ -52,6 +56,7 @@ pub live contacts = @courtship.settled_contacts()
 pub live stretch = longest_line(@contacts)
 pub live is_dragging = @before_drag is not none
 pub live is_arranging = @phase is :arranging
+live is_at_rest = @is_arranging and not @is_dragging
 pub live can_dock = @overlaps.is_empty() and not @stretch.is_empty()
 pub live can_undo = @history.can_undo()
 
@@ -82,6 +87,12 @@ task keep_draft {
   } else {
     drafts.discard(@wedding)
   }
+}
+
+task forget_finding {
+  restart on @courtship, @is_arranging
+
+  @finding = none
 }
 
 pub fn open(number: Number) {
@@ -136,8 +147,14 @@ pub fn restore_all() {
 
 pub fn return_to_record() { arrange(@record?.courtship else return) }
 
+pub fn survey_fit() {
+  if not @is_at_rest { return }
+  @outcome = Outcome {}
+  @finding = Survey.of(@wedding.home, @wedding.visitor, @courtship.pose)
+}
+
 pub fn pick_up() {
-  if @is_arranging and not @is_dragging { @before_drag = @courtship }
+  if @is_at_rest { @before_drag = @courtship }
 }
 
 pub fn put_down() {

@@ -49,6 +49,9 @@ pub fn fly_to_the_fit(tab: BrowserTab) { press_keys(tab, "q q up left left left 
 // What the page says above the realms.
 pub fn herald(tab: BrowserTab) -> Text { tab.texts(role(:status)).join(" ") }
 
+// What the last survey found. It's empty once that has gone.
+pub fn finding(tab: BrowserTab) -> Text { tab.texts(css(".finding")).join(" ") }
+
 pub fn allowances(tab: BrowserTab) -> List<Text> { tab.texts(css(".family p")) }
 
 // The first and the last point of a path.

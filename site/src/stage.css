@@ -25,7 +25,7 @@
   text-wrap: balance;
 }
 
-.herald strong { display: block; }
+.herald strong, .finding { display: block; font-weight: 600; }
 .refused strong { color: #b3202f; }
 
 .helm {
@@ -48,6 +48,10 @@
   .stage { grid-template-rows: 3.6rem minmax(0, 1fr) auto; }
   .herald { padding: 0.4rem 0.5rem 0; }
   .herald p { padding: 0.35rem 0.7rem; border-radius: 0.9rem; font-size: 0.85rem; line-height: 1.3; }
+}
+
+/* The helm's five buttons need more room than the rest of the large layout. */
+@media (max-width: 1000px), (max-height: 560px) {
   .helm { gap: 0; margin-bottom: 0.4rem; padding: 0.1rem 0.4rem; }
-  .helm button { flex-direction: column; gap: 0; padding: 0.2rem 0.7rem; font-size: 0.72rem; }
+  .helm button { flex-direction: column; gap: 0; padding: 0.2rem 0.45rem; font-size: 0.72rem; white-space: normal; }
 }

@@ -84,6 +84,10 @@ view Herald() {
   <div class="herald" role="status">
     <p class.refused={game.outcome.is_refused()}>
       if not @report.is_empty() { <strong>{@report}</strong> " " }
+      if game.finding is some(survey) {
+        <b class="finding">{words.finding(game.wedding.number, survey)}</b>
+        " "
+      }
       <span>{@advice}</span>
     </p>
   </div>
@@ -95,6 +99,7 @@ view Helm() {
   <div class="helm">
     <button on.click={game.turn(-1)}><Icon name={icons.rotate_ccw}/>"Turn left"</button>
     <button on.click={game.turn(1)}><Icon name={icons.rotate_cw}/>"Turn right"</button>
+    <button on.click={game.survey_fit()}><Icon name={icons.telescope}/>"Survey this fit"</button>
     <button disabled={not game.can_undo} on.click={game.take_back()}>
       <Icon name={icons.undo_2}/>"Undo"
     </button>

@@ -1,6 +1,6 @@
 // What the page says to the player.
 import ./rules/courtship { Courtship, Objection, Outcome }
-import ./rules/survey { can_be_shared }
+import ./rules/survey { Survey, can_be_shared }
 import ./rules/verdict { splendid_from }
 import ./rules/wedding { Number, couple, realm_name }
 
@@ -29,6 +29,16 @@ fn refusal(number: Number, objection: Objection) -> Text {
     :inland => "{name} can only be shaved from the coast."
     :too_costly(_, 0) => "{name} has no more land to spare."
     :too_costly(cost, left) => "That cut would cost {name} {tiles(cost)}, and it can spare {left}."
+  }
+}
+
+pub fn finding(number: Number, survey: Survey) -> Text {
+  match survey {
+    :apart => "The realms don't touch, so this fit has no worth."
+    :no_sharing => "No sharing can dock, so this fit has no worth."
+    :worth(docking) => "This fit is worth {steps(docking.steps())}. "
+      + "{realm_name(number, :home)} would lose {tiles(docking.loss(:home))}, "
+      + "and {realm_name(number, :visitor)} {tiles(docking.loss(:visitor))}."
   }
 }
 

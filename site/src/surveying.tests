@@ -1,0 +1,84 @@
+import test_tabs { css, open_tab }
+import ./player {
+  allowances, finding, fly_to_the_fit, gauges, herald, make_the_match, point_at, press_keys, tap_at,
+  visitor_stance,
+}
+
+with test_tabs
+
+const best_finding =
+  "This fit is worth 17 steps. Applemere would lose 1 tile, and Heatherhigh 1 tile."
+
+test "a survey gives the worth and the losses, and moves and shaves nothing" {
+  tab = open_tab("/")
+  fly_to_the_fit(tab)
+  each(tab.press("s"), tab.click("Survey this fit"))
+  expect finding(tab) == best_finding and herald(tab).contains("2 tiles overlap. Tap")
+  expect tab.count(css(".overlap")) == 2 and visitor_stance(tab) == (4, 2, 0.0)
+  expect allowances(tab) == ["Can spare 1 of 1 tile", "Can spare 1 of 1 tile"]
+
+  // The step that's undone is the last slide.
+  tab.click("Undo")
+  expect visitor_stance(tab) == (5, 2, 0.0)
+}
+
+test "a survey says when the realms don't touch, or no sharing can dock" {
+  tab = open_tab("/")
+  tab.press("s")
+  expect finding(tab) == "The realms don't touch, so this fit has no worth."
+  expect tab.is_disabled("Undo")
+  press_keys(tab, "q left left left")
+  expect finding(tab) == ""
+  tab.press("s")
+  expect finding(tab) == "No sharing can dock, so this fit has no worth."
+}
+
+test "a survey starts from whole realms, whatever has been shaved" {
+  tab = open_tab("/")
+  press_keys(tab, "down down down left left left")
+  tab.press_in("Overlap, column 1, row 5", "enter")
+  tab.press("s")
+  expect finding(tab)
+    == "This fit is worth 5 steps. Applemere would lose 0 tiles, and Heatherhigh 1 tile."
+  expect gauges(tab)[0] == "4 steps" and tab.is_visible("Given up by Applemere, column 1, row 5")
+}
+
+test "a finding goes at the next move of any kind" {
+  tab = open_tab("/")
+  make_the_match(tab)
+  tab.press("s")
+  expect finding(tab) == best_finding
+  each(
+    press_keys(tab, "left right"),
+    tab.press("e"),
+    tab.press("ctrl+z"),
+    press_keys(tab, "d ctrl+z"),
+    tab.click("Restore land"),
+    tab.press_in("Given up by Applemere, column 1, row 4", "enter"),
+  )
+  expect finding(tab) == ""
+}
+
+test "a finding outlasts a hint, a refused tap and a drag that went nowhere" {
+  tab = open_tab("/")
+  fly_to_the_fit(tab)
+  tab.press("s")
+  tap_at(tab, 1, 1)
+  expect herald(tab).starts_with("Applemere will never give up its tower. {best_finding}")
+  tab.pointer_down()
+  tab.press("escape")
+  tab.pointer_up()
+  tab.press("h")
+  expect finding(tab) == best_finding
+}
+
+test "a survey does nothing during a drag, or once docked" {
+  tab = open_tab("/")
+  make_the_match(tab)
+  point_at(tab, 4, 2)
+  each(tab.pointer_down(), tab.press("d"))
+  tab.press("s")
+  expect finding(tab) == ""
+  press_keys(tab, "ctrl+z s")
+  expect finding(tab) == best_finding
+}
