@@ -15,7 +15,7 @@ strong { font: italic 500 1.05rem var(--font-heading); }
 
 @media (max-width: 560px) { strong { font-size: 0.9rem; } }
 
-.portrait { width: 100%; height: 7.5rem; border-radius: var(--radius); background: linear-gradient(#a9d4f0, #fbe6dc); }
+.portrait { width: 100%; height: var(--portrait-height, 7.5rem); border-radius: var(--radius); background: linear-gradient(#a9d4f0, #fbe6dc); }
 .portrait.wed { background: linear-gradient(#16173f, #45357e 60%, #b5658a); }
 .home, .visitor { fill: var(--land); stroke: var(--land-edge); stroke-width: 4; }
 .joined { fill: none; stroke: var(--gold); stroke-width: 12; stroke-linecap: round; }

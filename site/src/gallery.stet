@@ -77,7 +77,7 @@ view Card(number: Number, on.choose) {
   </a>
 }
 
-view Portrait(courtship: Courtship, seam: [Edge]) {
+pub view Portrait(courtship: Courtship, seam: [Edge]) {
   live frame = Frame.around((courtship.home.land + courtship.visiting_land()).map(center_of), 45.0)
 
   <svg

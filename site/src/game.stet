@@ -1,8 +1,10 @@
 // The wedding that's open, and how the player has arranged it.
 import extra/undo
+import storage
 import ./address
 import ./drafts
 import ./keepsakes
+import ./notebooks
 import ./rules/courtship { Courtship, Outcome }
 import ./rules/docking { Docking }
 import ./rules/edge { longest_line }
@@ -18,6 +20,8 @@ const tether = 24
 // While the page's best is on show, the player's own docking waits behind it.
 pub type Phase = arranging | docked(Docking) | shown_best(Docking)
 
+pub data Finding { survey: Survey, was_crowded_out: Bool = false }
+
 pub var wedding = Wedding(address.asked_for else keepsakes.album.next_to_play())
 pub var phase = Phase.arranging
 pub var courtship = as_left(@wedding)
@@ -30,7 +34,11 @@ var before_drag: Courtship? = none
 pub var outcome = Outcome {}
 
 // What the last survey found, until the next move.
-pub var finding: Survey? = none
+pub var finding: Finding? = none
+
+pub var notebook = notebooks.at(@wedding)
+pub var is_notebook_unsaved = false
+live other_tabs = storage.watch(notebooks.key_prefix, on.outside_change: read_notebook())
 
 pub live best = best_docking(@wedding.home, @wedding.visitor)
 
@@ -62,6 +70,10 @@ pub live can_undo = @history.can_undo()
 
 // The rules' proofs stop at these vars, so the page's tests check them after every event.
 tested claim @courtship.home.chart == @wedding.home and @courtship.visitor.chart == @wedding.visitor
+tested claim every entry in @notebook.entries {
+  Survey.of(@wedding.home, @wedding.visitor, entry.courtship.pose) == :worth(entry)
+}
+
 tested claim @can_dock == ((Docking.of(@courtship).steps() > 0) catch _ { false })
 
 tested claim if @phase is :docked(docking) | :shown_best(docking) {
@@ -102,6 +114,7 @@ pub fn open(number: Number) {
   @before_drag = none
   @history.clear()
   replace_with(as_left(@wedding))
+  read_notebook()
 }
 
 // Each change is one step to undo, except that a whole drag is one.
@@ -150,8 +163,28 @@ pub fn return_to_record() { arrange(@record?.courtship else return) }
 pub fn survey_fit() {
   if not @is_at_rest { return }
   @outcome = Outcome {}
-  @finding = Survey.of(@wedding.home, @wedding.visitor, @courtship.pose)
+  fit = @courtship.pose
+  survey = Survey.of(@wedding.home, @wedding.visitor, fit)
+  if survey is :worth(docking) {
+    @notebook.add(docking)
+    save_notebook()
+  }
+
+  @finding = Finding { survey, was_crowded_out: survey is :worth(_) and not @notebook.lists(fit) }
 }
+
+pub fn choose(entry: Docking) {
+  if @is_at_rest { arrange(entry.courtship) }
+}
+
+pub fn strike_out(entry: Docking) {
+  @notebook.strike_out(entry.courtship.pose)
+  save_notebook()
+}
+
+fn read_notebook() { (@notebook, @is_notebook_unsaved) = (notebooks.at(@wedding), false) }
+
+fn save_notebook() { @is_notebook_unsaved = not notebooks.save(@wedding, @notebook) }
 
 pub fn pick_up() {
   if @is_at_rest { @before_drag = @courtship }

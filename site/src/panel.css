@@ -1,4 +1,4 @@
-.panel { display: flex; flex-direction: column; gap: 1.2rem; min-height: 0; padding: 1.2rem 1.5rem 1.5rem; overflow-y: auto; }
+.panel { display: flex; flex-direction: column; gap: 0.9rem; min-height: 0; padding: 1rem 1.5rem; overflow-y: auto; }
 p { margin: 0; }
 
 .families { display: grid; gap: 0.6rem; }

@@ -1,4 +1,5 @@
 // The figures beside the sky.
+import ./entries { Entries }
 import ./game
 import ./help { Steps }
 import ./rules/courtship { Family }
@@ -14,7 +15,8 @@ pub view Panel() {
       for family in Family.all { <Allowance family={family}/> }
     </div>
     <Score/>
-    if game.is_arranging { <div class="primer"><Steps/></div> }
+    <Entries/>
+    if game.is_arranging and game.notebook.entries.is_empty() { <div class="primer"><Steps/></div> }
   </section>
 }
 

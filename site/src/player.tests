@@ -52,6 +52,18 @@ pub fn herald(tab: BrowserTab) -> Text { tab.texts(role(:status)).join(" ") }
 // What the last survey found. It's empty once that has gone.
 pub fn finding(tab: BrowserTab) -> Text { tab.texts(css(".finding")).join(" ") }
 
+// The worth of each entry in the notebook.
+pub fn worths(tab: BrowserTab) -> List<F64> { numbers_in(tab.texts(css(".worth")).join(" ")) }
+
+pub fn choose_entry(tab: BrowserTab, position: Int) {
+  tab.click(css(".notebook li:nth-child({position}) .entry"))
+}
+
+// Surveys six of the first wedding's fits, which are worth 1, 4, 9, 9, 6 and 7 steps.
+pub fn fill_the_notebook(tab: BrowserTab) {
+  press_keys(tab, "left left s left s up s down down s down s e up s")
+}
+
 pub fn allowances(tab: BrowserTab) -> List<Text> { tab.texts(css(".family p")) }
 
 // The first and the last point of a path.

@@ -84,8 +84,11 @@ view Herald() {
   <div class="herald" role="status">
     <p class.refused={game.outcome.is_refused()}>
       if not @report.is_empty() { <strong>{@report}</strong> " " }
-      if game.finding is some(survey) {
-        <b class="finding">{words.finding(game.wedding.number, survey)}</b>
+      if game.finding is some(finding) {
+        <b class="finding">
+          {words.finding(game.wedding.number, finding.survey)}
+          if finding.was_crowded_out { " It wasn't kept, as the notebook has five at least as long." }
+        </b>
         " "
       }
       <span>{@advice}</span>
