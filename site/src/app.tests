@@ -1,5 +1,5 @@
-import test_tabs { BoundingBox, BrowserTab, css, open_tab }
-import ./player { make_the_match }
+import test_tabs { BoundingBox, BrowserTab, css, open_tab, wait }
+import ./player { fill_the_notebook, gauges, make_the_match }
 
 with test_tabs
 
@@ -34,6 +34,26 @@ test "the page fits a phone, either way up" {
   dock = tab.bounding_box("Dock and dance")
   expect not tab.overflows_horizontally(css("html")) and dock.y + dock.height <= F64(height)
   expect not tab.bounding_box(css(".stage")).overlaps(tab.bounding_box(css(".panel")))
+}
+
+test "on a phone, a full notebook takes nothing from the sky, and opens over it" {
+  tab = open_tab("/")
+  fill_the_notebook(tab)
+  tab.resize(390, 800)
+
+  // These are the sizes from before there was a notebook.
+  (sky, realms) = (tab.bounding_box(css(".stage")), tab.bounding_box(css(".realms")))
+  expect sky.width == 390.0 and sky.height >= 566.7 and realms.height >= 458.0
+
+  tab.click("Notebook, 5 of 5")
+  expect tab.texts(css("dialog .worth")) == ["9 steps", "9 steps", "7 steps", "6 steps", "4 steps"]
+  window = BoundingBox { x: 0.0, y: 0.0, width: 390.0, height: 800.0 }
+  wait(1s)
+  expect tab.bounding_boxes(css("dialog button")).all(box => is_inside(box, window))
+  tab.click("Strike out entry 1, of 9 steps")
+  tab.click(css("dialog .worth", text: "6 steps"))
+  expect tab.count(css("dialog")) == 0 and gauges(tab)[0] == "6 steps"
+  expect tab.is_focused("Notebook, 4 of 5")
 }
 
 test "there's room for the Dock button on half of a phone's screen" {

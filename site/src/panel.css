@@ -23,8 +23,8 @@ p { margin: 0; }
 @media (max-height: 720px) { .primer { display: none; } }
 
 @media (max-width: 800px), (max-height: 560px) {
-  .panel { gap: 0.6rem; padding: 0.6rem 0.8rem 0.8rem; }
-  .families { grid-template-columns: 1fr 1fr; }
+  .panel { display: grid; grid-template-columns: minmax(0, 1fr) auto; align-content: start; gap: 0.6rem; padding: 0.6rem 0.8rem 0.8rem; }
+  .families { grid-column: 1 / -1; grid-template-columns: 1fr 1fr; }
   .family { display: flex; flex-wrap: wrap; justify-content: space-between; padding: 0.35rem 0.5rem; }
   .family h3 { font-size: 0.95rem; }
   .family p { order: 1; width: 100%; font-size: 0.8rem; }

@@ -1,5 +1,5 @@
 // The figures beside the sky.
-import ./entries { Entries }
+import ./entries { NotebookPlace }
 import ./game
 import ./help { Steps }
 import ./rules/courtship { Family }
@@ -15,7 +15,7 @@ pub view Panel() {
       for family in Family.all { <Allowance family={family}/> }
     </div>
     <Score/>
-    <Entries/>
+    <NotebookPlace/>
     if game.is_arranging and game.notebook.entries.is_empty() { <div class="primer"><Steps/></div> }
   </section>
 }

@@ -27,7 +27,7 @@ dd { margin: 0; font: 600 1.25rem var(--font-heading); font-variant-numeric: lin
   dd { font-size: 1.1rem; line-height: 1.2; }
   .bar { height: 0.4rem; }
 
-  .outcome { grid-template-columns: repeat(auto-fit, minmax(8.4rem, 1fr)); gap: 0.4rem; }
+  .outcome { grid-column: 1 / -1; grid-template-columns: repeat(auto-fit, minmax(8.4rem, 1fr)); gap: 0.4rem; }
   .outcome :global(button) { padding-inline: 0.3rem; font-size: 0.9rem; }
   .outcome .ghost { min-height: 2rem; }
   .verdict, .hint, .ghost { grid-column: 1 / -1; }
