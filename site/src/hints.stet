@@ -1,4 +1,5 @@
 // Hints, which trace the page's best seam on one coast, and then on the other.
+import browser
 import icons { Icon }
 import ./camera
 import ./game
@@ -7,7 +8,7 @@ import ./rules/edge { Edge }
 import ./rules/wedding { realm_name }
 import ./scene/island { pivot_of }
 import ./scene/paths { line_path }
-import ./scene/plane { point_of }
+import ./scene/plane { Point, point_of }
 
 type Hint = hidden | one_coast | both_coasts
 
@@ -41,6 +42,33 @@ pub view HintButton() {
   <button on.click={ask()}><Icon name={icons.lightbulb}/>{@hint.offer().0}</button>
 }
 
+// A heart is over 14 units across however it's turned, so this keeps it over 16 pixels.
+const least_pixels_a_unit = 1.25
+
+// The size of the drawing's box, in pixels. It's only measured while there's a heart to draw.
+var box: Point? = none
+
+task measure {
+  run while @hint != :hidden
+
+  drawing = document.query_selector(".realms") else return
+  ResizeObserver(_ => {
+    rect = drawing.get_bounding_client_rect()
+    @box = if rect.width > 0.0 and rect.height > 0.0 {
+      Point { x: rect.width, y: rect.height }
+    } else {
+      none
+    }
+  }).observe(drawing)
+
+  await until false  // The observer lasts as long as this task.
+}
+
+live heart_scale = match @box {
+  some(pixels) => max(1.0, least_pixels_a_unit * camera.frame.units_per_pixel(pixels))
+  none => 1.0
+}
+
 pub view Traces() {
   live on_home = game.best.seam_on(:home)
   live on_visitor = game.best.seam_on(:visitor)
@@ -62,7 +90,7 @@ view Trace(family: Family, seam: [Edge]) {
     <path class="dots" d={line_path(seam)}/>
     <path
       class="heart"
-      transform="translate({point_of(seam[0].start()).svg()}) rotate({@tilt})"
+      transform="translate({point_of(seam[0].start()).svg()}) rotate({@tilt}) scale({@heart_scale.to_fixed(2)})"
       d="M0 8 C-14 -2 -6 -12 0 -4 C6 -12 14 -2 0 8 Z"
     />
   </g>

@@ -48,6 +48,20 @@ test "the hearts meet, both upright, in a fit that has to be turned" {
   expect numbers_of(tab, ".home .heart", "transform")[2] == 0.0
 }
 
+test "on a phone, the hearts are 16 pixels wide, however the visitor is turned or far it flies" {
+  set_time_limit(120s)
+  tab = open_tab("/?wedding=12")
+  tab.set_frame_rate(5)
+  press_keys(tab, "h h")
+  tab.resize(390, 800)
+  for keys in ["", "e", "e", "e", "e", "e", "right right right right right right right right"] {
+    press_keys(tab, keys)
+    wait(2s)
+    widths = tab.bounding_boxes(css(".heart")).map(box => box.width)
+    expect widths.size == 2 and widths.all(width => 16.0 <= width <= 32.0)
+  }
+}
+
 test "a hint doesn't spoil the next wedding" {
   tab = open_tab("/")
   tab.click("Ask for a hint")
