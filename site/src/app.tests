@@ -14,6 +14,8 @@ test "the rules can be read, and keys don't reach the realms meanwhile" {
   tab = open_tab("/")
   tab.click("How to play")
   expect tab.is_visible("No cut may remove a tower or an orchard, or set one adrift.")
+  expect tab.is_visible("Surveys and the notebook")
+    and tab.has_text(css(".keys"), "Survey this fit")
   tab.press("e")
   tab.click("Back to the wedding")
   expect tab.count(css("dialog")) == 0 and tab.is_disabled("Undo")

@@ -30,6 +30,20 @@ pub view Help(on.close) {
       </li>
       <li>"Tap a dashed tile to put it back. Nothing is final, even after the dance."</li>
     </ul>
+    <h3>"Surveys and the notebook"</h3>
+    <ul>
+      <li>
+        "“Survey this fit” finds what the purple realm's turn and place are worth: the longest dance "
+        "to be had by sharing out the overlap. It starts from whole realms, changes nothing, and costs no rings."
+      </li>
+      <li>
+        "Each wedding's notebook keeps the five best fits that you've surveyed, and marks the one that you're in."
+      </li>
+      <li>
+        "Choose an entry to fly there, with the survey's cuts in place of yours. Undo brings yours back. "
+        "The bin beside an entry strikes it out."
+      </li>
+    </ul>
     <h3>"The score"</h3>
     <p>
       "The guests take one step for each side of a tile along the gold seam. White stretches touch too, "
@@ -38,7 +52,8 @@ pub view Help(on.close) {
     <h3>"Keys"</h3>
     <shortcuts.Sheet class="keys" commands={commands}/>
     <p>
-      "Tab goes to each overlap, and Enter taps it. The mouse wheel turns the realm, and two fingers zoom."
+      "Tab goes to each overlap and each entry, and Enter taps or chooses it. "
+      "The mouse wheel turns the realm, and two fingers zoom."
     </p>
     <footer><button class="primary" on.click={on.close()}>"Back to the wedding"</button></footer>
   </Dialog>
