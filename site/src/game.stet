@@ -1,6 +1,6 @@
 // The wedding that's open, and how the player has arranged it.
-import extra/undo
 import storage
+import extra/undo
 import ./address
 import ./drafts
 import ./keepsakes
@@ -70,6 +70,7 @@ pub live can_undo = @history.can_undo()
 
 // The rules' proofs stop at these vars, so the page's tests check them after every event.
 tested claim @courtship.home.chart == @wedding.home and @courtship.visitor.chart == @wedding.visitor
+
 tested claim every entry in @notebook.entries {
   Survey.of(@wedding.home, @wedding.visitor, entry.courtship.pose) == :worth(entry)
 }
@@ -182,9 +183,13 @@ pub fn strike_out(entry: Docking) {
   save_notebook()
 }
 
-fn read_notebook() { (@notebook, @is_notebook_unsaved) = (notebooks.at(@wedding), false) }
+fn read_notebook() {
+  (@notebook, @is_notebook_unsaved) = (notebooks.at(@wedding), false)
+}
 
-fn save_notebook() { @is_notebook_unsaved = not notebooks.save(@wedding, @notebook) }
+fn save_notebook() {
+  @is_notebook_unsaved = not notebooks.save(@wedding, @notebook)
+}
 
 pub fn pick_up() {
   if @is_at_rest { @before_drag = @courtship }

@@ -87,7 +87,9 @@ view Herald() {
       if game.finding is some(finding) {
         <b class="finding">
           {words.finding(game.wedding.number, finding.survey)}
-          if finding.was_crowded_out { " It wasn't kept, as the notebook had five at least as long." }
+          if finding.was_crowded_out {
+            " It wasn't kept, as the notebook had five at least as long."
+          }
         </b>
         " "
       }

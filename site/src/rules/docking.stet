@@ -2,7 +2,7 @@
 import ./courtship { Courtship, Family }
 import ./edge { Edge, longest_line }
 import ./hex { Side }
-import ./land { is_same_land, is_within }
+import ./land { is_same_land, is_within, missing_tiles_add_up }
 import ./seam { are_apart, are_touching, is_contact, is_longest_stretch, longest_stretch }
 
 pub type Docking { pub readonly courtship: Courtship, pub readonly seam: List<Edge> }
@@ -56,7 +56,13 @@ pub proof fn the_same_land_docks_alike(docking: Docking, other: Courtship) {
 pub fn Docking.steps(self) -> Size { @seam.size }
 
 // How many tiles a family has given up for this docking, counting those that fell.
-pub fn Docking.loss(self, family: Family) -> Size { @courtship.realm(family).lost().size }
+pub fn Docking.loss(self, family: Family) -> Size {
+  spec realm = @courtship.realm(family)
+  claim result == realm.chart.land.size - realm.land.size
+
+  proof missing_tiles_add_up(realm.land, realm.chart.land)
+  @courtship.realm(family).lost().size
+}
 
 // The stretch that's shown while the realms are being arranged is as long as the dance will be.
 pub proof fn the_preview_is_the_score(docking: Docking) {

@@ -26,6 +26,20 @@ pub fn Notebook.lists(self, fit: Pose) -> Bool {
 
 // The new entry goes after all that are as long, and a sixth pushes out the last.
 pub fn Notebook.add(edit self, docking: Docking) {
+  spec before = old @entries
+  claim if (old self).lists(docking.courtship.pose) {
+    @entries == before
+  } else {
+    @entries.size == min(before.size + 1, 5) and any place in 0..=before.size {
+      (every i, entry in before { (i < place) == (entry.steps() >= docking.steps()) })
+        and @entries == (before[..place] + [docking] + before[place..])[..@entries.size]
+    }
+  }
+
+  // Whatever is added, no entry is made up, and no rank gets a shorter dance than it had.
+  claim every entry in @entries { entry == docking or before.has(entry) }
+  claim every i, entry in before { i < @entries.size and @entries[i].steps() >= entry.steps() }
+
   if @lists(docking.courtship.pose) { return }
   place = @entries.find_where(entry => entry.steps() < docking.steps()) else @entries.size
   @entries.insert(place, docking)
@@ -33,6 +47,8 @@ pub fn Notebook.add(edit self, docking: Docking) {
 }
 
 pub fn Notebook.strike_out(edit self, fit: Pose) {
+  claim @entries == (old @entries).filter(entry => entry.courtship.pose != fit)
+
   @entries.retain(entry => entry.courtship.pose != fit)
 }
 
@@ -49,6 +65,11 @@ pub fn Notebook.to_saved(self) -> Text {
 }
 
 pub fn Notebook.from_saved(text: Str, wedding: Wedding) -> Notebook {
+  // Whatever was saved, each entry is what a survey of its fit finds.
+  claim every entry in result.entries {
+    Survey.of(wedding.home, wedding.visitor, entry.courtship.pose) == :worth(entry)
+  }
+
   var notebook = Notebook {}
   for line in text.lines() {
     SavedFit { turn, q, r } = json.try_decode<SavedFit>(line) else continue

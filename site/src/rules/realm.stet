@@ -79,6 +79,7 @@ pub fn Realm.shave(edit self, tile: Hex) fails Refusal {
   claim succeeds == (old self).can_spare(tile)
   claim @chart == old @chart
   claim if fails { identical(self, old self) } else { not @land.has(tile) }
+  claim if succeeds { @cuts == old @cuts + [tile] }
   claim every kept in @land { (old @land).has(kept) }
 
   // No other tile goes, unless it no longer touches anything that's left.
@@ -177,6 +178,7 @@ pub fn Realm.with_cuts(chart: Chart, cuts: [Hex], sparing: Hex? = none) -> Realm
   claim if sparing is some(tile) and chart.land.has(tile) { result.land.has(tile) }
 
   claim every cut in cuts { not result.can_spare_keeping(cut, sparing) }
+  claim is_within(result.cuts, cuts)
 
   // A realm's own cuts make that realm again.
   claim every original: Realm {
@@ -194,7 +196,7 @@ pub fn Realm.with_cuts(chart: Chart, cuts: [Hex], sparing: Hex? = none) -> Realm
     for at, cut in cuts {
       invariant realm.chart == chart and realm.lost_only_to(cuts)
       invariant if is_replay { realm.is_without(cuts[..at]) }
-      invariant realm.cuts.size >= made
+      invariant realm.cuts.size >= made and is_within(realm.cuts, cuts)
       invariant if realm.cuts.size == made {
         every tried in cuts[..at] { not realm.can_spare_keeping(tried, sparing) }
       }
@@ -210,6 +212,49 @@ pub fn Realm.with_cuts(chart: Chart, cuts: [Hex], sparing: Hex? = none) -> Realm
     }
 
     if realm.cuts.size == made { return realm }
+  }
+}
+
+// The realm that has given up all of these tiles, or none if its family refuses any of them.
+pub fn Realm.without(chart: Chart, tiles: [Hex]) -> Realm? {
+  claim if result is some(realm) { realm.chart == chart and is_within(realm.cuts, tiles) }
+
+  // If cutting some of them would do, in any order, this finds the land that would be left.
+  claim every other: Realm {
+    if other.chart == chart and is_within(other.cuts, tiles) and other.is_without(tiles) {
+      result is some(realm) and is_same_land(realm.land, other.land)
+    }
+  }
+
+  realm = Realm.with_cuts(chart, tiles)
+  prove every other: Realm {
+    if other.chart == chart and is_within(other.cuts, tiles) and other.is_without(tiles) {
+      is_same_land(realm.land, other.land)
+    }
+  } by {
+    prove is_within(other.land, uncut(chart, tiles)) and other.land.has(chart.seat())
+    no_cut_is_left(realm, other, other.cuts.size)
+    joined_land_stays_together(realm.land, other.land, uncut(chart, other.cuts), chart.seat())
+  }
+
+  if tiles.any(tile => realm.land.has(tile)) { none } else { realm }
+}
+
+// A realm that has all of another's land, and can spare none of its cuts, has made them all.
+proof fn no_cut_is_left(realm: Realm, other: Realm, count: Int) {
+  require realm.chart == other.chart and is_within(other.land, realm.land)
+  require every cut in other.cuts { not realm.can_spare(cut) }
+  require 0 <= count <= other.cuts.size
+  claim realm.is_without(other.cuts[..count])
+
+  if count > 0 {
+    no_cut_is_left(realm, other, count - 1)
+    spec (cut, before) = (other.cuts[count - 1], other.cuts[..count - 1])
+    prove is_within(realm.land, uncut(realm.chart, before))
+    prove faces_the_sky(cut, uncut(realm.chart, before))
+    prove faces_the_sky(cut, realm.land)
+    prove is_enough(other.land, realm.chart) and not other.land.has(cut)
+    prove not realm.land.has(cut)
   }
 }
 
@@ -230,7 +275,7 @@ spec fn are_some_realms_cuts(chart: Chart, cuts: [Hex]) -> Bool {
   any original: Realm { original.is_made_by(chart, cuts) }
 }
 
-spec fn Realm.is_without(self, tiles: [Hex]) -> Bool {
+pub spec fn Realm.is_without(self, tiles: [Hex]) -> Bool {
   every tile in tiles { not @land.has(tile) }
 }
 

@@ -1,3 +1,4 @@
+import ./courtship { Family }
 import ./hex { Turn }
 import ./land { coastline }
 import ./samples { at, two_bars }
