@@ -1,6 +1,9 @@
 import random
 import test_tabs { BrowserTab, css, open_tab }
-import ./player { allowances, gauges, make_a_poor_match, make_the_match, point_at, visitor_stance }
+import ./player {
+  allowances, choose_entry, fill_the_notebook, numbers_in, worths, gauges, make_a_poor_match,
+  make_the_match, point_at, visitor_stance,
+}
 
 with test_tabs
 
@@ -115,4 +118,27 @@ test "docking or undoing in the middle of a drag ends the drag" {
   tab.pointer_up()
   expect visitor_stance(tab) == (4, 2, 0.0)
   expect allowances(tab) == ["Can spare 0 of 1 tile", "Can spare 0 of 1 tile"]
+}
+
+test "in a random game, an entry gives realms that can dock, with the figures that it shows" {
+  set_time_limit(2m)
+  var rng = random.new(each(0..4))
+  tab = open_tab("/?wedding=1")
+  tab.set_frame_rate(5)
+  tab.click("Music")
+  fill_the_notebook(tab)
+  for _ in 0..12 {
+    for _ in 0..3 { make(tab, Move.all[rng.below(Move.all.size)]) }
+    if not tab.is_visible("Dock and dance") { make(tab, :undo) }
+    tab.press("s")
+    listed = worths(tab)
+    expect listed.size == 5 and every i in 1..5 { listed[i - 1] >= listed[i] }
+
+    i = rng.below(5)
+    lost = numbers_in(tab.texts(css(".losses"))[i])
+    choose_entry(tab, i + 1)
+    expect tab.is_enabled("Dock and dance") and F64(stretch_shown(tab)) == listed[i]
+    expect ["home", "visitor"].map(family => F64(tab.count(css(".scar.{family}")))) == lost
+    expect tab.count(css(".entry[aria-current]")) == 1 and worths(tab) == listed
+  }
 }
