@@ -196,7 +196,6 @@ pub fn Realm.with_cuts(chart: Chart, cuts: [Hex], sparing: Hex? = none) -> Realm
     for at, cut in cuts {
       invariant realm.chart == chart and realm.lost_only_to(cuts)
       invariant if is_replay { realm.is_without(cuts[..at]) }
-      invariant realm.cuts.size >= made and is_within(realm.cuts, cuts)
       invariant if realm.cuts.size == made {
         every tried in cuts[..at] { not realm.can_spare_keeping(tried, sparing) }
       }
@@ -251,8 +250,9 @@ proof fn no_cut_is_left(realm: Realm, other: Realm, count: Int) {
     no_cut_is_left(realm, other, count - 1)
     spec (cut, before) = (other.cuts[count - 1], other.cuts[..count - 1])
     prove is_within(realm.land, uncut(realm.chart, before))
-    prove faces_the_sky(cut, uncut(realm.chart, before))
     prove faces_the_sky(cut, realm.land)
+
+    // The other's land shows that the family can do without the tile.
     prove is_enough(other.land, realm.chart) and not other.land.has(cut)
     prove not realm.land.has(cut)
   }
