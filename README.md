@@ -46,7 +46,7 @@ Surveys:
 
 - A *sharing* makes one family or the other give up each overlapping tile, under the usual rules for cuts. It starts from whole realms, and cuts nothing outside the overlap, though land may fall.
 - A fit's worth is the longest dance of any sharing. Among equals, the survey takes the one that loses the fewest tiles in all. Then it takes the one in which green keeps the first overlapping tile on which they differ, reading rows from the top, left to right. A tile that falls isn't kept.
-- The page gives the worth and each family's loss, or says that the realms don't touch or that no sharing can dock. That stays until the next move. A refused tap, a pinch and a hint aren't moves.
+- The page gives the worth and each family's loss, or says that the realms don't touch or that no sharing can dock. That stays until the next move. A refused tap, a pinch and a hint aren't moves. A survey clears what was said of the last tap.
 - A survey moves and shaves nothing, is no step to undo, and costs no rings. It does nothing during a drag or once docked.
 - The page never says to tap or restore land where no sharing can dock. It says so, and suggests another fit.
 
@@ -55,7 +55,7 @@ The notebook:
 - It holds five surveyed fits that have a worth, longest first, and among equals the earlier surveyed first. A sixth pushes out the last, and if that's the new one, the page says that it wasn't kept. Surveying a listed fit again changes nothing.
 - An entry is marked while the purple realm is drawn in that fit, whatever has been shaved. Any entry can be struck out, even once docked.
 - Choosing an entry replaces the player's fit and cuts with the survey's, as one step to undo. It does nothing during a drag or once docked. Undo never alters the notebook, and only docking adds to the album.
-- Each wedding has its own notebook in this browser, which its tabs share. Only the fits are saved, and they're surveyed afresh when they're read. An entry that's damaged or has no worth is left out, and the others stay. If the browser won't save the notebook, the page says so.
+- Each wedding has its own notebook in this browser, which its tabs share. Only the fits are saved, and they're surveyed afresh when they're read. An entry that's damaged or has no worth is left out, and the others stay. If the browser won't save the notebook, a line under its entries says so.
 - On a small screen the notebook is behind a button, so that it takes nothing from the sky. The hints' hearts are at least 16 pixels wide.
 
 ## Limits
@@ -69,7 +69,7 @@ The notebook:
 
 These hold for any realms and any sequence of moves, for calls that return. Nothing proves that a call won't panic or that it ends.
 
-The brief's rules are claims on the types `Realm` and `Docking`, so they cover the page's own search, a draft and a dance that's replayed from the album too.
+The brief's rules are claims on the types `Realm` and `Docking`, so they cover the page's own search, a survey, a draft and a dance that's replayed from the album too.
 
 - Docked realms have no tile in common.
 - A docking's seam is one unbroken line of contact, in which no side counts twice, and no such line is longer. Two sides join just when they lie between three tiles that all touch.
@@ -93,6 +93,15 @@ Docking and scoring:
 - The opening, the page's best, a draft and a dance from the album are all made of the realms of the wedding that they're given.
 - Three rings go to just those dances that are at least as long as the page's best, and a longer dance never earns fewer.
 
+Surveys and the notebook:
+
+- What a survey finds is a docking in that fit, whose cuts are all in the overlap, with no place cut by both families.
+- No such sharing has a longer dance, and none that's as long loses fewer tiles in all. The last tie-break, by the first tile that green keeps, is only tested.
+- A survey finds no worth only if no sharing can dock, and then says that the realms don't touch just when nothing overlaps. The advice's quicker check says yes just when some sharing can dock.
+- A notebook never has more than five entries or the same fit twice, and its longest come first. A new entry goes after all that are as long, and only the last can be pushed out. A listed fit changes nothing, and striking one out leaves the others as they were.
+- An entry is a `Docking`, so its realms can dock, and its steps and losses are counted from them. That the page shows those figures, and sets up those realms when it's chosen, is only tested.
+- Whatever text was saved, each entry that's read from it is what a survey of its fit finds. That the good entries all come back, in their order, is only tested.
+
 The album and the drafts:
 
 - Adding a dance keeps the longer of it and what the saved moves replay to, whatever figures were read, and leaves other weddings alone. That covers a visitor within 999 rows and columns of where it was grown, which is far beyond any wedding's coast.
@@ -102,24 +111,27 @@ The album and the drafts:
 ## What's only tested
 
 - How good the page's best is. On small realms it's compared with trying every cut in every pose. At all 1,200 weddings it's matched by a player's taps, and compared with the list that the album's cards use.
+- Which of two equal sharings a survey takes. It's compared with a slow model at every fit of the first two weddings, and at random fits of the others.
 - How realms are grown. A fingerprint pins the land, landmarks and allowances of all 1,200 weddings.
-- That the page hands the rules the right values. After every event in its tests, it's checked that the realms are the open wedding's, that Dock is offered just when they can dock, and that the dance is on the realms as they were arranged. These are the tested claims in `game`, and the released page doesn't check them.
-- All that the page shows and does: the drawing, the figures and messages, dragging, pinching, the keys, undo, the dance and saving, with an album or a draft that's been edited or damaged too. The layout is tried in windows from 320 by 256 up. The tests check the tune's notes and its switch, but nothing listens to the sound.
+- That the page hands the rules the right values. After every event in its tests, it's checked that the realms are the open wedding's, that each entry is its fit's survey at that wedding, that Dock is offered just when they can dock, and that the dance is on the realms as they were arranged. These are the tested claims in `game`, and the released page doesn't check them.
+- All that the page shows and does: the drawing, the figures and messages, dragging, pinching, the keys, undo, the dance and saving, with an album, a draft or a notebook that's been edited or damaged too. The layout is tried in windows from 320 by 256 up. The tests check the tune's notes and its switch, but nothing listens to the sound.
 
 ## The code
 
 | In site/src | What it has |
 |-|-|
-| rules/ | The game, with no page in it. `realm` and `docking` hold the brief's rules, `matchmaker` is the search, and `wilds` grows the realms |
+| rules/ | The game, with no page in it. `realm` and `docking` hold the brief's rules, `matchmaker` is the search, `survey` finds one fit's worth, `notebook` keeps the best, and `wilds` grows the realms |
 | scene/ | Drawings, made from plain values |
-| game, camera, pointer, procession, address, keepsakes, drafts | The page's state |
-| app, stage, marks, panel, score, hints, gallery, help, band | Its views |
+| game, camera, pointer, procession, address, keepsakes, drafts, notebooks | The page's state |
+| app, stage, marks, panel, score, entries, hints, gallery, help, band | Its views |
 | commands, words | The keys, and the sentences |
 
 A wedding is grown from its number, so a change to `wilds` or to a recipe changes the weddings that people have saved and shared. A test pins them all. A change to the search that alters a best has to update the list in `published` too, and a test says so.
 
-The page uses Stet's look, icons, dialog, shortcuts, gestures and undo. It leaves out three parts that might have fitted:
+The page uses Stet's look, icons, dialog, shortcuts, gestures and undo. It leaves out these parts that might have fitted:
 
 - extra/zoomable, because a drag here steers a realm, and the camera follows by itself.
-- widgets/toasts, because a refusal should stay above the realms until the next move.
+- widgets/toasts, because a refusal or a survey's finding should stay above the realms until the next move.
+- extra/data_table, because the notebook is five buttons in a fixed order, with nothing to sort or filter.
+- widgets/menus' popover, because on a small screen the notebook needs the full width, which the dialog's sheet gives it.
 - widgets/tooltips, because the game's controls have their words on them.
