@@ -9,11 +9,15 @@ It's written in Stet, and drawn in HTML and SVG. Stet's pages are experimental, 
     stet prove
     stet release        # writes the site to site/dist
 
+## A question for the owner
+
+**Who gets back a place that both families have lost?** Only one can, since docked realms never overlap, and the ticket doesn't say which. For now it goes the way that brings back the most tiles in all, then the way that gives the longer dance, and then to green.
+
 ## Playing
 
 1. **Fit.** Drag anywhere in the sky to slide the purple realm, and turn it with the buttons or the wheel. The keys are the arrows, Q and E.
 2. **Shave.** Tap a tile to shave it, and again to restore it. Overlaps are striped, and each tap on one passes the loss along: to the green family, to the purple one, and then to neither. The keyboard reaches overlaps and shaved tiles, with Tab and Enter.
-3. **Dance.** Dock once nothing overlaps. Matching the page's best earns three rings, and four fifths of it earns two.
+3. **Dance.** Dock once nothing overlaps. Land that was lost for nothing comes back first. Matching the page's best earns three rings, and four fifths of it earns two.
 
 A *fit* is the purple realm's turn and place. "Survey this fit", or the key S, finds what it's worth without any tapping, and the wedding's notebook keeps the five best that you've surveyed. Choose an entry to fly there with the survey's cuts made.
 
@@ -42,13 +46,22 @@ Where the brief is silent:
 - An arrangement is saved as a draft at each move, without its undo steps or hints, and the draft goes when it's docked. If two tabs have the same wedding, the later move wins. A draft that can't be saved is only missed at the next visit, since the page doesn't report it.
 - An address that names no wedding opens the first that has nothing saved. That choice alone doesn't replay the album, which would slow the page's opening.
 
+Land that comes back at docking:
+
+- When the player docks, the families take back all that they can of their lost land that lies in open sky, whether it was shaved or fell. The purple realm doesn't move.
+- A lost tile that the other realm stands on stays lost, and so does land that could only hang from it. If such a tile had fallen with a cut that's now taken back, it counts as shaved from then on.
+- Docking never costs a family a tile, and the dance is never shorter than the stretch that was shown before it. That stretch, and whether Dock is offered, go by the realms as they stand.
+- The dance, the rings, the allowances and the album go by the realms with the land back. A survey, the page's best and a dance that's already in the album get nothing back.
+- Until the player undocks or asks for the page's best, the page says how many tiles each family got back, naming only those that got any.
+- The land stays after undocking, and its return is one step to undo. If nothing comes back, there's no step, and nothing is said.
+
 Surveys:
 
 - A *sharing* makes one family or the other give up each overlapping tile, under the usual rules for cuts. It starts from whole realms, and cuts nothing outside the overlap, though land may fall.
 - A fit's worth is the longest dance of any sharing. Among equals, the survey takes the one that loses the fewest tiles in all. Then it takes the one in which green keeps the first overlapping tile on which they differ, reading rows from the top, left to right. A tile that falls isn't kept.
 - The page gives the worth and each family's loss, or says that the realms don't touch or that no sharing can dock. That stays until the next move. A refused tap, a pinch and a hint aren't moves. A survey clears what was said of the last tap.
 - A survey moves and shaves nothing, is no step to undo, and costs no rings. It does nothing during a drag or once docked.
-- The page never says to tap or restore land where no sharing can dock. It says so, and suggests another fit.
+- The page never says to tap or restore land where no sharing can dock. It says so, and suggests another fit. While a survey's finding says so, the advice doesn't repeat it.
 
 The notebook:
 
