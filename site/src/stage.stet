@@ -74,8 +74,13 @@ view Realms() {
 view Herald() {
   live report = words.report(game.wedding.number, game.outcome)
   live advice = match game.phase {
-    :arranging =>
-      words.advice(game.wedding.number, game.courtship, game.stretch.size, game.best.steps())
+    :arranging => words.advice(
+      game.wedding.number,
+      game.courtship,
+      game.stretch.size,
+      game.best.steps(),
+      is_surveyed: game.finding is not none,
+    )
     :docked(docking) => words.announcement(game.wedding.number, docking.steps(), procession.is_over)
     :shown_best(_) =>
       "This is the best docking that the page found, with {words.steps(game.best.steps())}."

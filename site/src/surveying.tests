@@ -33,6 +33,15 @@ test "a survey says when the realms don't touch, or no sharing can dock" {
   expect finding(tab) == "No sharing can dock, so this fit has no worth."
 }
 
+test "it's said just once that no sharing can dock, with a survey's finding or without" {
+  tab = open_tab("/")
+  press_keys(tab, "q left left left s")
+  expect herald(tab)
+    == "No sharing can dock, so this fit has no worth. 1 tile overlaps. Look for another fit."
+  press_keys(tab, "right left")
+  expect herald(tab) == "1 tile overlaps, but no sharing can dock. Look for another fit."
+}
+
 test "a survey starts from whole realms, whatever has been shaved" {
   tab = open_tab("/")
   press_keys(tab, "down down down left left left")

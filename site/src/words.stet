@@ -43,8 +43,14 @@ pub fn finding(number: Number, survey: Survey) -> Text {
 }
 
 // What to do next. `stretch` is the length of the longest stretch of contact, and `best` is the
-// page's.
-pub fn advice(number: Number, courtship: Courtship, stretch: Int, best: Int) -> Text {
+// page's. `is_surveyed` is whether the advice follows a survey's finding.
+pub fn advice(
+  number: Number,
+  courtship: Courtship,
+  stretch: Int,
+  best: Int,
+  is_surveyed: Bool = false,
+) -> Text {
   overlaps = courtship.overlaps().size
   spare = courtship.home.allowance_left() + courtship.visitor.allowance_left()
   overlap = overlaps.with_noun("tile overlaps", "tiles overlap")
@@ -52,7 +58,8 @@ pub fn advice(number: Number, courtship: Courtship, stretch: Int, best: Int) -> 
     "{overlap}, which is more than the families can spare. Try another fit."
   } else if overlaps > 0
       and not can_be_shared(courtship.home.chart, courtship.visitor.chart, courtship.pose) {
-    "{overlap}, but no sharing can dock. Look for another fit."
+    reason = if is_surveyed { "" } else { ", but no sharing can dock" }
+    "{overlap}{reason}. Look for another fit."
   } else if overlaps > spare {
     "{overlap}. To pay for that, first restore the land that was shaved elsewhere."
   } else if overlaps > 0 {
