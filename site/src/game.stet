@@ -11,14 +11,16 @@ import ./rules/edge { longest_line }
 import ./rules/hex { Hex }
 import ./rules/land { middle }
 import ./rules/matchmaker { best_docking }
+import ./rules/reclaim { with_land_back }
 import ./rules/survey { Survey }
 import ./rules/wedding { Number, Wedding }
 
 // How many tiles from the home realm's middle the visitor's may be, so that it can't get lost.
 const tether = 24
 
-// While the page's best is on show, the player's own docking waits behind it.
-pub type Phase = arranging | docked(Docking) | shown_best(Docking)
+// `arranged` is the docking as it was before any land came back. While the page's best is on show,
+// the player's own docking waits behind it.
+pub type Phase = arranging | docked(Docking, arranged: Docking) | shown_best(Docking)
 
 pub data Finding { survey: Survey, was_crowded_out: Bool = false }
 
@@ -48,7 +50,7 @@ pub live record = keepsakes.album.dance_at(@wedding)
 // The docking that the guests are dancing on.
 pub live dance: Docking? = match @phase {
   :arranging => none
-  :docked(docking) => docking
+  :docked(docking, _) => docking
   :shown_best(_) => @best
 }
 
@@ -77,9 +79,11 @@ tested claim every entry in @notebook.entries {
 
 tested claim @can_dock == ((Docking.of(@courtship).steps() > 0) catch _ { false })
 
-tested claim if @phase is :docked(docking) | :shown_best(docking) {
+tested claim if @phase is :docked(docking, _) | :shown_best(docking) {
   docking.courtship == @courtship and docking.steps() == @stretch.size and not @is_dragging
 }
+
+tested claim if @phase is :docked(docking, arranged) { docking == with_land_back(arranged) }
 
 // The visitor waits to the east, or to the south on a tall screen.
 fn opening(wedding: Wedding) -> Courtship {
@@ -211,15 +215,17 @@ pub fn take_back() {
 
 pub fn dock() {
   if not @is_arranging { return }
-  docking = Docking.of(@courtship) catch _ { return }
+  arranged = Docking.of(@courtship) catch _ { return }
   put_down()
+  docking = with_land_back(arranged)
+  arrange(docking.courtship)
   keepsakes.remember(@wedding, docking)
   @outcome = Outcome {}
-  @phase = :docked(docking)
+  @phase = :docked(docking, arranged)
 }
 
 pub fn undock() { @phase = :arranging }
 
 pub fn show_best() {
-  if @phase is :docked(docking) { @phase = :shown_best(docking) }
+  if @phase is :docked(docking, _) { @phase = :shown_best(docking) }
 }

@@ -2,7 +2,7 @@ import random
 import test_tabs { BrowserTab, css, open_tab }
 import ./player {
   allowances, choose_entry, fill_the_notebook, numbers_in, worths, gauges, make_a_poor_match,
-  make_the_match, point_at, visitor_stance,
+  make_the_match, point_at, press_keys, visitor_stance,
 }
 
 with test_tabs
@@ -45,6 +45,15 @@ fn make(tab: BrowserTab, move: Move) {
   }
 }
 
+// Docks and undocks. That may lengthen the stretch and refund land, but never the reverse.
+fn stretch_with_land_back(tab: BrowserTab) -> Int {
+  (before, spare) = (stretch_shown(tab), allowances(tab).map(text => numbers_in(text)[0]))
+  press_keys(tab, "d ctrl+z")
+  for i, text in allowances(tab) { expect numbers_in(text)[0] >= spare[i] }
+  expect stretch_shown(tab) >= before
+  stretch_shown(tab)
+}
+
 // Random clicks seldom bring the realms together, so these games begin with them in place.
 test "the album ends up with the longest dance of a random game" {
   set_time_limit(2m)
@@ -56,7 +65,7 @@ test "the album ends up with the longest dance of a random game" {
   var longest = 0
   for move in [Move.dock, :undo] + moves + [Move.dock] {
     if move == :dock and tab.is_visible("Dock and dance") and tab.is_enabled("Dock and dance") {
-      longest = max(longest, stretch_shown(tab))
+      longest = max(longest, stretch_with_land_back(tab))
     }
 
     make(tab, move)

@@ -11,7 +11,7 @@ import ./words
 pub view Score() {
   live yours = match game.phase {
     :arranging => game.stretch.size
-    :docked(_) => procession.steps_taken
+    :docked(_, _) => procession.steps_taken
     :shown_best(docking) => docking.steps()
   }
 
@@ -78,7 +78,7 @@ pub view Rings(count: Int) {
 }
 
 view Choices() {
-  live can_improve = game.phase is :docked(docking) and docking.steps() < game.best.steps()
+  live can_improve = game.phase is :docked(docking, _) and docking.steps() < game.best.steps()
 
   if Number.of(game.wedding.number + 1) is some(next) {
     <button

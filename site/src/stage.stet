@@ -12,8 +12,9 @@ import ./scene/sky { Sky }
 import ./words
 
 pub view Stage() {
-  live is_triumph =
-    procession.is_over and game.phase is :docked(docking) and docking.steps() >= game.best.steps()
+  live is_triumph = procession.is_over
+    and game.phase is :docked(docking, _)
+    and docking.steps() >= game.best.steps()
 
   <div class="stage">
     <Sky is_evening={not game.is_arranging} has_fireworks={@is_triumph}/>
@@ -72,7 +73,11 @@ view Realms() {
 }
 
 view Herald() {
-  live report = words.report(game.wedding.number, game.outcome)
+  live report = match game.phase {
+    :docked(docking, arranged) => words.land_back(game.wedding.number, arranged, docking)
+    else => words.report(game.wedding.number, game.outcome)
+  }
+
   live advice = match game.phase {
     :arranging => words.advice(
       game.wedding.number,
@@ -81,7 +86,8 @@ view Herald() {
       game.best.steps(),
       is_surveyed: game.finding is not none,
     )
-    :docked(docking) => words.announcement(game.wedding.number, docking.steps(), procession.is_over)
+    :docked(docking, _) =>
+      words.announcement(game.wedding.number, docking.steps(), procession.is_over)
     :shown_best(_) =>
       "This is the best docking that the page found, with {words.steps(game.best.steps())}."
   }

@@ -1,5 +1,6 @@
 // What the page says to the player.
-import ./rules/courtship { Courtship, Objection, Outcome }
+import ./rules/courtship { Courtship, Family, Objection, Outcome }
+import ./rules/docking { Docking }
 import ./rules/survey { Survey, can_be_shared }
 import ./rules/verdict { splendid_from }
 import ./rules/wedding { Number, couple, realm_name }
@@ -71,6 +72,19 @@ pub fn advice(
   } else {
     "Drag {realm_name(number, :visitor)} over to {realm_name(number, :home)}, and turn it until their coasts nearly fit."
   }
+}
+
+// What the families got back at docking. It's empty if neither got anything.
+pub fn land_back(number: Number, before: Docking, after: Docking) -> Text {
+  var sentences = List<Text>()
+  for family in Family.all {
+    count = before.loss(family) - after.loss(family)
+    if count > 0 {
+      sentences.push("{realm_name(number, family)} gets {tiles(count)} back.")
+    }
+  }
+
+  sentences.join(" ")
 }
 
 pub fn announcement(number: Number, length: Int, is_over: Bool) -> Text {
