@@ -14,6 +14,7 @@ test "the rules can be read, and keys don't reach the realms meanwhile" {
   tab = open_tab("/")
   tab.click("How to play")
   expect tab.is_visible("No cut may remove a tower or an orchard, or set one adrift.")
+  expect tab.has_text(css(".help"), "When you dock, the families first take back all that they can")
   expect tab.is_visible("Surveys and the notebook")
     and tab.has_text(css(".keys"), "Survey this fit")
   tab.press("e")

@@ -29,6 +29,9 @@ pub view Help(on.close) {
         "Tapping an overlap takes it from the green realm, then from the purple one instead, and then from neither. A family that objects is passed over."
       </li>
       <li>"Tap a dashed tile to put it back. Nothing is final, even after the dance."</li>
+      <li>
+        "When you dock, the families first take back all that they can of their lost land that lies in open sky."
+      </li>
     </ul>
     <h3>"Surveys and the notebook"</h3>
     <ul>
