@@ -64,7 +64,7 @@ pub fn Docking.loss(self, family: Family) -> Size {
   @courtship.realm(family).lost().size
 }
 
-// The stretch that's shown while the realms are being arranged is as long as the dance will be.
+// The stretch that's shown while the realms are being arranged is their seam as they stand.
 pub proof fn the_preview_is_the_score(docking: Docking) {
   claim if docking.courtship.settled_contacts() returns edges
       and longest_line(edges) returns stretch {

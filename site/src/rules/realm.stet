@@ -18,7 +18,7 @@ pub type Realm {
   claim @chart.land.count(tile => not @land.has(tile)) <= @chart.allowance
   claim every tile in @land { @chart.land.has(tile) }
   // The cuts account for all that has gone, and each was on the coast when it was made.
-  claim every cut in @cuts { not @land.has(cut) }
+  claim every cut in @cuts { @chart.land.has(cut) and not @land.has(cut) }
   claim is_whole_piece(@land, uncut(@chart, @cuts))
   claim every i in 0..@cuts.size { faces_the_sky(@cuts[i], uncut(@chart, @cuts[..i])) }
 
@@ -146,6 +146,10 @@ pub fn Realm.shave(edit self, tile: Hex) fails Refusal {
     fail Refusal.too_costly(cost: @land.size - rest.size, left: @allowance_left())
   }
 
+  prove every kept in rest {
+    @land.has(kept) and has_all_beside(@land, kept, uncut(@chart, @cuts))
+  }
+
   @land = rest
   @cuts.push(tile)
 }
@@ -217,6 +221,17 @@ pub fn Realm.with_cuts(chart: Chart, cuts: [Hex], sparing: Hex? = none) -> Realm
 // The realm that has given up all of these tiles, or none if its family refuses any of them.
 pub fn Realm.without(chart: Chart, tiles: [Hex]) -> Realm? {
   claim if result is some(realm) { realm.chart == chart and is_within(realm.cuts, tiles) }
+
+  // No more goes than has to.
+  claim every other: Realm {
+    if result is some(realm) and other.chart == chart and other.is_without(tiles) {
+      is_within(other.land, realm.land)
+    }
+  } by {
+    prove if other.chart == chart and other.is_without(tiles) {
+      is_within(other.land, uncut(chart, tiles)) and other.land.has(chart.seat())
+    }
+  }
 
   // If cutting some of them would do, in any order, this finds the land that would be left.
   claim every other: Realm {
