@@ -128,11 +128,6 @@ fn regrowths(realm: Realm) -> List<Realm> {
     if keeps_all_of(other, realm) { all.any(grown => has_same_land(other, grown)) }
   } by {
     prove any subset in choices { is_the_rest(subset, lost, other.land) }
-    prove every i, subset in choices {
-      if keeps_all_of(other, realm) and is_the_rest(subset, lost, other.land) {
-        has_same_land(other, all[i])
-      }
-    }
   }
 
   all
