@@ -146,12 +146,11 @@ pub fn Realm.shave(edit self, tile: Hex) fails Refusal {
     fail Refusal.too_costly(cost: @land.size - rest.size, left: @allowance_left())
   }
 
-  prove every kept in rest {
-    @land.has(kept) and has_all_beside(@land, kept, uncut(@chart, @cuts))
-  }
-
+  spec standing = uncut(@chart, @cuts)
+  prove every kept in rest { has_all_beside(@land, kept, standing) }
   @land = rest
   @cuts.push(tile)
+  prove every other in uncut(@chart, @cuts) { other != tile and standing.has(other) }
 }
 
 // The realm has all the land that can be reached from its seat without crossing one of these cuts.
