@@ -40,7 +40,14 @@ test "a cut comes back though the other realm stands on a tile that fell with it
 
   before = docked(hook, [at(2, 0)], [])
   expect scars(before).0 == [at(2, 0), at(3, 0)]
-  expect scars(with_land_back(before)).0 == [at(3, 0)]
+  after = with_land_back(before)
+  expect scars(after).0 == [at(3, 0)] and after.courtship.home.cuts == [at(3, 0)]
+}
+
+test "a tile that still has nothing to hang from isn't made a cut" {
+  whole = Courtship { ..two_bars(at(3, 0), turn: 1), home: realm_of("o T o o o", 3) }
+  after = with_land_back(docked(whole, [at(0, 0), at(3, 0)], []))
+  expect scars(after).0 == [at(3, 0), at(4, 0)] and after.courtship.home.cuts == [at(3, 0)]
 }
 
 test "a family that gets nothing back keeps its cuts as they were made" {
