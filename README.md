@@ -102,7 +102,9 @@ Moves:
 Docking and scoring:
 
 - Realms that touch without overlapping are never refused a docking.
-- Where realms can dock, the longest stretch that's worked out beforehand is as long as the dance.
+- Where realms can dock, the longest stretch that's worked out beforehand is their seam as they stand. The dance, with the land back, is never shorter.
+- Taking land back leaves the visitor where it is, and costs neither family a tile. If no tile comes back, nothing changes at all.
+- No docking in that fit, in which both families keep all that they had, has more land in all. None with as much has a longer dance, and none that ties on both has more for green. That the page reports what came back, and makes it one step to undo, is only tested.
 - The opening, the page's best, a draft and a dance from the album are all made of the realms of the wedding that they're given.
 - Three rings go to just those dances that are at least as long as the page's best, and a longer dance never earns fewer.
 
@@ -125,15 +127,16 @@ The album and the drafts:
 
 - How good the page's best is. On small realms it's compared with trying every cut in every pose. At all 1,200 weddings it's matched by a player's taps, and compared with the list that the album's cards use.
 - Which of two equal sharings a survey takes. It's compared with a slow model at every fit of the first two weddings, and at random fits of the others.
+- Which lost tiles count as shaved, and which as fallen, once land has come back. The land itself is also compared with a slow model that grows it back tile by tile, at random dockings of the first twelve weddings.
 - How realms are grown. A fingerprint pins the land, landmarks and allowances of all 1,200 weddings.
-- That the page hands the rules the right values. After every event in its tests, it's checked that the realms are the open wedding's, that each entry is its fit's survey at that wedding, that Dock is offered just when they can dock, and that the dance is on the realms as they were arranged. These are the tested claims in `game`, and the released page doesn't check them.
+- That the page hands the rules the right values. After every event in its tests, it's checked that the realms are the open wedding's, that each entry is its fit's survey at that wedding, that Dock is offered just when they can dock, and that the dance is on the realms as they were arranged, with their land back. These are the tested claims in `game`, and the released page doesn't check them.
 - All that the page shows and does: the drawing, the figures and messages, dragging, pinching, the keys, undo, the dance and saving, with an album, a draft or a notebook that's been edited or damaged too. The layout is tried in windows from 320 by 256 up. The tests check the tune's notes and its switch, but nothing listens to the sound.
 
 ## The code
 
 | In site/src | What it has |
 |-|-|
-| rules/ | The game, with no page in it. `realm` and `docking` hold the brief's rules, `matchmaker` is the search, `survey` finds one fit's worth, `notebook` keeps the best, and `wilds` grows the realms |
+| rules/ | The game, with no page in it. `realm` and `docking` hold the brief's rules, `matchmaker` is the search, `survey` finds one fit's worth, `reclaim` gives land back at docking, `notebook` keeps the best, and `wilds` grows the realms |
 | scene/ | Drawings, made from plain values |
 | game, camera, pointer, procession, address, keepsakes, drafts, notebooks | The page's state |
 | app, stage, marks, panel, score, entries, hints, gallery, help, band | Its views |
