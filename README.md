@@ -80,48 +80,54 @@ The notebook:
 
 ## What's proved
 
-These hold for any realms and any sequence of moves, for calls that return. Nothing proves that a call won't panic or that it ends.
+The proofs are of the game's rules, and hold for any realms and any sequence of moves. They all have two gaps:
 
-The brief's rules are claims on the types `Realm` and `Docking`, so they cover the page's own search, a survey, a draft and a dance that's replayed from the album too.
+- They stop short of the page. Which tile a tap lands on, the figures, messages and advice that are shown, undo, and the browser's storage are only tested.
+- Nothing proves that the code won't panic or run forever.
 
-- Docked realms have no tile in common.
-- A docking's seam is one unbroken line of contact, in which no side counts twice, and no such line is longer. Two sides join just when they lie between three tiles that all touch.
-- A realm has never lost more tiles than its own allowance, however they went, and has never gained any. No tile counts twice.
-- Every landmark is still on its realm's land, and that land is in one piece.
+The brief's rules, which also hold for the page's best, a survey, a draft and a dance from the album:
+
+- Docked realms never overlap.
+- The seam is the longest unbroken line of contact, and no side in it counts twice. Two sides join just when they meet at a tile's corner.
+- A realm never loses more tiles than its own allowance, whether they were shaved or fell. It never has a tile that it didn't start with, and no tile counts twice.
+- Every tower and orchard stays on its realm's land, and that land stays in one piece.
 
 Moves:
 
-- A cut is allowed just when its tile is on the coast, and the family could do without it and still keep its landmarks on one piece of land, within its allowance.
-- A refused cut changes nothing, and its reason is true. If it's too costly, the cost that's quoted is exact, and is more than the family has left. A cut that's allowed takes its tile, and otherwise only land that no longer touches what's left.
-- Restoring a tile brings it back, and never costs any land. It only takes back another cut if that would now be refused, or would take the tile away again.
-- A tap costs only the family that it names, and the cost that it reports is the number of tiles that went. It's the tapped tile that goes or comes back.
-- A tap that shaves and restores nothing changes nothing. That only happens where neither family has lost that tile or can spare it.
-- The loss passes from the green family to the purple one and then to neither, skipping one that can't spare its tile. A tap names just the families that were asked and refused. That it passes on each one's reason unchanged is only tested.
-- Turning and sliding leave both realms' land alone, and never stretch or mirror a realm. The visitor turns about a fixed point, and slides by the step that it's given.
+- A cut is allowed just when its tile is on the coast, and the family can do without it and still keep its landmarks on one piece of land, within its allowance.
+- An allowed cut takes its own tile, and any land that it sets loose, and nothing else.
+- A refused cut changes nothing, and its reason is true. If it's too costly, the cost is exact, and is more than the family has left. That a tap passes this reason on unchanged is only tested.
+- Restoring a tile brings it back, and never costs any land. It takes back another cut only if that cut would now be refused, or would take the tile away again.
+- It's the tapped tile that goes or comes back. A tap costs only the family that it names, and its cost is the number of tiles that went.
+- Taps pass the loss from the green family to the purple one and then to neither, skipping a family that can't spare its tile. A tap names just the families that were asked and refused.
+- A tap does nothing just where neither family has lost that tile or can spare it.
+- Turning and sliding leave both realms' land alone, and never stretch or mirror a realm. The purple realm turns about a fixed point, and slides by the step that it's given.
 
 Docking and scoring:
 
-- Realms that touch without overlapping are never refused a docking.
-- Where realms can dock, the longest stretch that's worked out beforehand is their seam as they stand. The dance, with the land back, is never shorter.
-- Taking land back leaves the visitor where it is, and costs neither family a tile. If no tile comes back, nothing changes at all.
-- No docking in that fit, in which both families keep all that they had, has more land in all. None with as much has a longer dance, and none that ties on both has more for green. That the page reports what came back, and makes it one step to undo, is only tested.
-- The opening, the page's best, a draft and a dance from the album are all made of the realms of the wedding that they're given.
-- Three rings go to just those dances that are at least as long as the page's best, and a longer dance never earns fewer.
+- Realms can dock just when they touch without overlapping.
+- Where realms can dock, the stretch that's worked out beforehand is their seam as they stand. The dance, with the land back, is never shorter.
+- Taking land back doesn't move the purple realm, and costs neither family a tile. If no tile comes back, nothing changes at all.
+- No other way of taking land back, within the rules above, returns more tiles in all. Among equals, the longer dance wins, and then the one that gives green more.
+- A wedding's opening, its best, its draft and its dance in the album all use that wedding's own realms.
+- A dance earns three rings just when it's at least as long as the page's best, and a longer dance never earns fewer. That no docking beats the page's best is only tested.
 
 Surveys and the notebook:
 
-- What a survey finds is a docking in that fit, whose cuts are all in the overlap, with no place cut by both families.
-- No such sharing has a longer dance, and none that's as long loses fewer tiles in all. The last tie-break, by the first tile that green keeps, is only tested.
-- A survey finds no worth only if no sharing can dock, and then says that the realms don't touch just when nothing overlaps. The advice's quicker check says yes just when some sharing can dock.
-- A notebook never has more than five entries or the same fit twice, and its longest come first. A new entry goes after all that are as long, and only the last can be pushed out. A listed fit changes nothing, and striking one out leaves the others as they were.
-- An entry is a `Docking`, so its realms can dock, and its steps and losses are counted from them. That the page shows those figures, and sets up those realms when it's chosen, is only tested.
+- What a survey finds can dock in that fit. Its cuts are all in the overlap, and no place is cut by both families.
+- No other sharing has a longer dance, and none that's as long loses fewer tiles in all. The last tie-break, by the first tile that green keeps, is only tested.
+- A survey finds no worth only if no sharing can dock. It then finds that the realms don't touch just when nothing overlaps.
+- The advice has a quicker check of whether any sharing can dock, and that check is always right. Whether it's right to advise tapping or restoring isn't proved.
+- A notebook never has more than five entries or the same fit twice, and its longest come first. A new entry goes after all that are as long, and only the last can be pushed out.
+- Adding a listed fit changes nothing, and striking one out leaves the others as they were.
+- Every entry's realms can dock, and its steps and losses are counted from them.
 - Whatever text was saved, each entry that's read from it is what a survey of its fit finds. That the good entries all come back, in their order, is only tested.
 
-The album and the drafts:
+The album and the drafts, where the purple realm is within 999 rows and columns of where it was grown, which is far beyond any wedding's coast:
 
-- Adding a dance keeps the longer of it and what the saved moves replay to, whatever figures were read, and leaves other weddings alone. That covers a visitor within 999 rows and columns of where it was grown, which is far beyond any wedding's coast.
-- So a dance that's kept replays to the same length. Within the same distance, a draft's moves replay to the same pose and the same land.
-- Three things are only tested: when a draft is saved, the trip through the browser's storage, and what's rescued from a damaged album.
+- The album keeps the longer of a new dance and the saved one, and leaves other weddings alone. A saved dance counts as none if its moves don't replay to the length saved with them, so then any dance replaces it.
+- A dance that's kept replays to the same length. That it also comes back with the same fit and land is only tested, and so is what's rescued from a damaged album.
+- A draft replays to the same fit and the same land.
 
 ## What's only tested
 
