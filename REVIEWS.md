@@ -41,3 +41,43 @@ README.md allows each of these, or says nothing of it, but a player could be hur
 - **On a very small screen, the message hides land.** At 568 by 320, a survey's finding covers much of the green realm at wedding 12's best fit, until the next move.
 
 The limits on a killed browser and on the bare address are as README.md gives them, and the owner has already accepted both.
+
+## 2027-01-09, a second look, at 27ab21b
+
+Two more small bugs, both with the mouse, and each shaves a tile that the player didn't choose. One Undo puts it back. None was found in the rules, the scores or what's saved. The code is as it was at the review above, so that one's bugs are still open.
+
+### What I tried
+
+All but the last were in Chromium, on the site that `stet release` writes. The release passes.
+
+- The mouse and the keys used together, drags that begin on a striped tile, right clicks, long presses, two-finger taps, held keys and quick repeated clicks.
+- A wedding played by the keyboard alone, and the keys after the focused tile or button has gone.
+- A page that Back brings out of the browser's cache, and a frozen tab. Both pick up the notebook entries that were made meanwhile.
+- Dark mode, forced colors, reduced motion, and the notes that the music plays, with its switch turned off in mid-dance.
+- The hints' hearts at the first 240 weddings. Landmarks hide at most 55% of one.
+- Wedding 12 with 1,200 records in the album, on a processor slowed six times. The slowest move or survey took 0.12 s, docking 0.19 s, and opening the album 0.43 s.
+- All 1,200 weddings, in a test. No realm has a lake that its drawing would miss, and every opening and every fit that touches is within the purple realm's reach.
+
+Other browsers, real touch screens and screen readers are still untried.
+
+### Bugs
+
+Each begins with nothing saved, in a window of 1280 by 800.
+
+**1. Taking hold of the purple realm and turning it shaves a tile on letting go.**
+
+- Input: wedding 1. Press Q three times, Up, and Left four times. Hold the mouse button down on (6, 2), and keep the mouse still. Roll the wheel down one notch, or press E. Let go.
+- Right answer: the realm has turned, and nothing is shaved. The player held it to turn it, and didn't tap. That's what happens if the mouse wobbles 12 pixels while it's held.
+- The page says "Heatherhigh gives up 1 tile". It takes the tile that the turn brought under the pointer, not even the one that was pressed. That's all that Heatherhigh can spare, so the cut at (3, 2) that this fit's 17 steps need is then refused.
+
+**2. The mouse's outline can mark one tile while a click shaves another.**
+
+- Input: wedding 1. Rest the mouse on (3, 0), which gets a white outline. Leave the mouse there, and press Q twice, Up, and Left four times. Wait for the view to settle, and click.
+- Right answer: the outlined tile is the one that a click shaves, since the outline is there to show that.
+- The outline stays on (3, 0), which is now two tiles from the pointer, and the click shaves (1, 0).
+
+### For the owner to decide
+
+- **Docking with full storage deletes the one saved copy.** Set up wedding 1's 17 steps, fill the browser's storage, and dock. The page says that it couldn't save, but the draft goes all the same, so after a reload there's neither a dance nor a draft. If there's room again before the reload, the next docking saves the dance too.
+- **If the page never hears the mouse button come up, the drag goes on.** The purple realm then follows the bare pointer, and "Survey this fit" and S do nothing, until Escape ends it. I saw this only by leaving out the release. A context menu that opens during a press might do the same.
+- **A wheel that reports lines or pages may not turn the realm.** A notch of three lines, or of one page, does nothing. I saw this only with made-up events, since Chromium here reports pixels.
