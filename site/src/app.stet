@@ -2,12 +2,19 @@
 import icons { Icon }
 import ./band { MusicButton }
 import ./commands { hear_key }
+import ./drafts
 import ./gallery { Gallery }
 import ./game
 import ./help { Help }
+import ./keepsakes
 import ./panel { Panel }
 import ./rules/wedding { couple }
 import ./stage { Stage }
+
+// A draft only goes if the saved album has a dance in its place, or there's nothing to keep.
+claim before drafts.discard(wedding) {
+  keepsakes.has_saved(wedding, _) returned true or game.is_at_opening() returned true
+}
 
 view Page() {
   var shows_album = false

@@ -1,5 +1,8 @@
-import test_tabs { open_tab }
-import ./player { allowances, gauges, make_the_match, press_keys, visitor_stance }
+import test_tabs { BrowserTab, open_tab }
+import ./player {
+  allowances, gauges, make_a_poor_match, make_the_match, press_keys, visitor_stance,
+}
+import ./rules/album { Album }
 
 with test_tabs
 
@@ -27,4 +30,41 @@ test "a docking that can't be saved leaves the draft, until one can" {
   expect not tab.is_visible(save_failed)
   tab.reload()
   expect tab.is_visible("Back to my best, of 17 steps") and visitor_stance(tab) == (8, 3, 120.0)
+}
+
+// The first wedding's dance, as the next visit would find it.
+fn steps_saved(tab: BrowserTab) -> Int {
+  album = Album.from_saved(tab.stored(:local, "wedding-islands.album") else "") else return 0
+  album.dance_at(Wedding(1))?.steps() else 0
+}
+
+// Docks the first wedding for 1 step, 3, or 17, and then undoes it all.
+fn dock_and_check_the_draft(tab: BrowserTab, steps: Int, is_full: Bool = false) {
+  match steps {
+    1 => press_keys(tab, "left left")
+    3 => make_a_poor_match(tab)
+    else => make_the_match(tab)
+  }
+
+  draft = tab.stored(:local, "wedding-islands.draft.1")
+  expect draft is not none and gauges(tab)[0] == steps.with_noun("step", "steps")
+  tab.set_storage_full(is_full)
+  tab.press("d")
+  expect is_full or steps_saved(tab) >= steps
+  expect tab.stored(:local, "wedding-islands.draft.1")
+    == if steps_saved(tab) >= steps { none } else { draft }
+
+  tab.set_storage_full(false)
+  tab.press("ctrl+z")
+  while tab.is_enabled("Undo") { tab.press("ctrl+z") }
+}
+
+// A dance that couldn't be saved stays in the page's own album, which mustn't be taken for saved.
+test "docking removes the draft just when the saved album has a dance that's as long" {
+  set_time_limit(2m)
+  tab = open_tab("/?wedding=1")
+  tab.set_frame_rate(2)
+  tab.click("Music")
+  dock_and_check_the_draft(tab, 3, is_full: each(true, false))
+  dock_and_check_the_draft(tab, each(1, 3, 17), is_full: each(true, false))
 }

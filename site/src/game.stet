@@ -95,11 +95,13 @@ fn as_left(wedding: Wedding) -> Courtship {
   if drafts.at(wedding) is some(draft) and is_tethered(draft) { draft } else { opening(wedding) }
 }
 
+fn is_at_opening() -> Bool { @courtship == opening(@wedding) }
+
 // An arrangement is kept until it's docked. From then on it's for the album to keep.
 task keep_draft {
   restart on @courtship, @is_arranging
 
-  if @is_arranging and @courtship != opening(@wedding) {
+  if @is_arranging and not is_at_opening() {
     drafts.save(@wedding, @courtship)
   } else {
     drafts.discard(@wedding)
