@@ -68,3 +68,14 @@ test "docking removes the draft just when the saved album has a dance that's as 
   dock_and_check_the_draft(tab, 3, is_full: each(true, false))
   dock_and_check_the_draft(tab, each(1, 3, 17), is_full: each(true, false))
 }
+
+test "a docking that couldn't be saved is saved by the next, which removes the draft" {
+  tab = open_tab("/?wedding=1")
+  make_the_match(tab)
+  tab.set_storage_full(true)
+  press_keys(tab, "d ctrl+z d ctrl+z")
+  expect steps_saved(tab) == 0
+  tab.set_storage_full(false)
+  tab.press("d")
+  expect steps_saved(tab) == 17 and tab.stored(:local, "wedding-islands.draft.1") is none
+}

@@ -97,14 +97,16 @@ fn as_left(wedding: Wedding) -> Courtship {
 
 fn is_at_opening() -> Bool { @courtship == opening(@wedding) }
 
-// An arrangement is kept until it's docked. From then on it's for the album to keep.
+// An arrangement is kept until it's docked, and the album has saved a dance that's as long.
 task keep_draft {
   restart on @courtship, @is_arranging
 
-  if @is_arranging and not is_at_opening() {
-    drafts.save(@wedding, @courtship)
-  } else {
+  if @phase is :docked(docking, _) | :shown_best(docking) {
+    if keepsakes.has_saved(@wedding, docking) { drafts.discard(@wedding) }
+  } else if is_at_opening() {
     drafts.discard(@wedding)
+  } else {
+    drafts.save(@wedding, @courtship)
   }
 }
 
