@@ -1,4 +1,5 @@
-import ./rules/hex { Hex, Pose }
+import ./rules/hex { Hex, Pose, Turn }
+import ./rules/land { coastline }
 import ./rules/realm { Realm }
 import ./rules/samples { at, realm_of, two_bars }
 import ./rules/survey { Survey }
@@ -43,9 +44,113 @@ test "the advice is to tap or restore just where some sharing can dock, whatever
     courtship = Courtship { home: Realm.with_cuts(home, cuts), visitor: Realm(visitor), pose }
     if courtship.overlaps().is_empty() or courtship.is_hopeless() { continue }
     said = advice(1, courtship, 0, 17)
-    has_worth = Survey.of(home, visitor, pose) is :worth(_)
-    expect (said.contains("Tap") or said.contains("restore")) == has_worth
-    expect said.ends_with("no sharing can dock. Look for another fit.") == not has_worth
+    expect (said.contains("Tap") or said.contains("restore")) == has_worth(courtship)
+    expect said.ends_with("no sharing can dock. Look for another fit.") == not has_worth(courtship)
+  }
+}
+
+// A slow model, from the ticket's words. It taps each striped tile once or twice, in every order.
+fn can_tap_to_a_docking(courtship: Courtship, edit seen: Set<List<List<Hex>>>) -> Bool {
+  if courtship.overlaps().is_empty() {
+    return (Docking.of(courtship).steps() > 0) catch _ { false }
+  }
+
+  for place in courtship.overlaps() {
+    var next = copy courtship
+    for _ in 0..2 {
+      if next.trim_at(place).shaved is none { break }
+      expect courtship.home.cuts.all(cut => next.home.cuts.has(cut))
+      expect courtship.visitor.cuts.all(cut => next.visitor.cuts.has(cut))
+      lost = Family.all.map(family => next.scars(family))
+      if seen.has(lost) { continue }
+      seen.add(lost)
+      if can_tap_to_a_docking(next, edit seen) { return true }
+    }
+  }
+
+  false
+}
+
+fn with_all_land(take courtship: Courtship) -> Courtship {
+  courtship.restore_all()
+  courtship
+}
+
+fn has_worth(courtship: Courtship) -> Bool {
+  Survey.of(courtship.home.chart, courtship.visitor.chart, courtship.pose) is :worth(_)
+}
+
+// The fit has to have a worth.
+fn compare_advice_with_model(courtship: Courtship) {
+  if courtship.overlaps().is_empty() { return }
+  overlap = with_all_land(courtship).overlaps()
+  shaved = courtship.home.cuts + courtship.visitor.cuts.map(cut => courtship.pose.place(cut))
+  var seen = Set<List<List<Hex>>>()
+  expected = if can_tap_to_a_docking(courtship, edit seen) {
+    "Tap a striped tile"
+  } else if shaved.any(place => not overlap.has(place)) {
+    "restore the land that was shaved elsewhere"
+  } else {
+    expect not shaved.is_empty()
+    "Tap a tile that has already been given up"
+  }
+
+  expect advice(1, courtship, 0, 17).contains(expected)
+}
+
+test "after any two taps at any of the first wedding's fits, the advice agrees with a slow model" {
+  set_time_limit(2m)
+  Wedding { home, visitor, .. } = Wedding(1)
+  turn = each(0..6)
+  for i in 0..21 * 21 {
+    pose = Pose { turn, at: at(i % 21 - 10, i / 21 - 10) }
+    whole = Courtship { home: Realm(home), visitor: Realm(visitor), pose }
+    if whole.overlaps().is_empty() or not has_worth(whole) { continue }
+    compare_advice_with_model(whole)
+    for first in home.land + whole.visiting_land() {
+      var once = copy whole
+      if once.trim_at(first).shaved is none { continue }
+      compare_advice_with_model(once)
+      for second in whole.overlaps() {
+        var twice = copy once
+        _ = twice.trim_at(second)
+        compare_advice_with_model(twice)
+      }
+    }
+  }
+}
+
+type Tap = in_the_overlap(u8) | on_green(u8) | on_purple(u8)
+
+test "at any wedding, the advice agrees with the model after each tap" (
+  number: Number,
+  turn: Turn,
+  picks: (u8, u8),
+  taps: [Tap; 8],
+) {
+  set_time_limit(2m)
+  Wedding { home, visitor, .. } = Wedding(number)
+  (ours, theirs) = (coastline(home.land), coastline(visitor.land))
+
+  // Two tiles on the coasts are laid together, and the visitor goes round until the fit has a
+  // worth.
+  for i in 0..ours.size {
+    place = ours[(picks.0 + i) % ours.size].tile
+    pose = Pose { turn, at: place.minus(theirs[picks.1 % theirs.size].tile.turned(turn)) }
+    var courtship = Courtship { home: Realm(home), visitor: Realm(visitor), pose }
+    if not has_worth(courtship) { continue }
+    overlap = courtship.overlaps()
+    for tap in taps {
+      _ = courtship.trim_at(match tap {
+        :in_the_overlap(pick) => overlap[pick % overlap.size]
+        :on_green(pick) => ours[pick % ours.size].tile
+        :on_purple(pick) => pose.place(theirs[pick % theirs.size].tile)
+      })
+
+      compare_advice_with_model(courtship)
+    }
+
+    return
   }
 }
 
