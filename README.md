@@ -62,7 +62,13 @@ Surveys:
 - A fit's worth is the longest dance of any sharing. Among equals, the survey takes the one that loses the fewest tiles in all. Then it takes the one in which green keeps the first overlapping tile on which they differ, reading rows from the top, left to right. A tile that falls isn't kept.
 - The page gives the worth and each family's loss, or says that the realms don't touch or that no sharing can dock. That stays until the next move. A refused tap, a pinch and a hint aren't moves. A survey clears what was said of the last tap.
 - A survey moves and shaves nothing, is no step to undo, and costs no rings. It does nothing during a drag or once docked.
+
+The advice, where tiles overlap:
+
 - The page never says to tap or restore land where no sharing can dock. It says so, and suggests another fit. While a survey's finding says so, the advice doesn't repeat it.
+- Otherwise it says to tap a striped tile, if shaving more of those, with every cut so far kept, can lead to a docking.
+- Failing that, it says to restore the land that was shaved elsewhere, if a tile has been shaved outside this fit's overlap of the whole realms. Land that only fell doesn't count.
+- Failing both, it says to tap a tile that has already been given up, to change who loses it.
 
 The notebook:
 
@@ -118,11 +124,16 @@ Surveys and the notebook:
 - What a survey finds can dock in that fit. Its cuts are all in the overlap, and no place is cut by both families.
 - No other sharing has a longer dance, and none that's as long loses fewer tiles in all. The last tie-break, by the first tile that green keeps, is only tested.
 - A survey finds no worth only if no sharing can dock. It then finds that the realms don't touch just when nothing overlaps.
-- The advice has a quicker check of whether any sharing can dock, and that check is always right. Whether it's right to advise tapping or restoring isn't proved.
 - A notebook never has more than five entries or the same fit twice, and its longest come first. A new entry goes after all that are as long, and only the last can be pushed out.
 - Adding a listed fit changes nothing, and striking one out leaves the others as they were.
 - Every entry's realms can dock, and its steps and losses are counted from them.
 - Whatever text was saved, each entry that's read from it is what a survey of its fit finds. That the good entries all come back, in their order, is only tested.
+
+The choice of advice, where tiles overlap and the two allowances could cover them:
+
+- It's to look for another fit just when no sharing can dock.
+- Otherwise it's to shave just when the land that's left can be shared out and docked, within what each family can still spare. That a player's taps can then do it is only tested.
+- Failing that, it's to restore just when a tile was shaved outside the overlap of the whole realms. It's never to pass a loss along when no land has been lost.
 
 The album and the drafts, where the purple realm is within 999 rows and columns of where it was grown, which is far beyond any wedding's coast:
 
@@ -134,6 +145,7 @@ The album and the drafts, where the purple realm is within 999 rows and columns 
 
 - How good the page's best is. On small realms it's compared with trying every cut in every pose. At all 1,200 weddings it's matched by a player's taps, and compared with the list that the album's cards use.
 - Which of two equal sharings a survey takes. It's compared with a slow model at every fit of the first two weddings, and at random fits of the others.
+- That the advice to tap a striped tile can be followed. It's compared with a slow model that tries the taps in every order, at every fit of the first wedding, and after random taps at the others.
 - Which lost tiles count as shaved, and which as fallen, once land has come back. The land itself is also compared with a slow model that grows it back tile by tile, at random dockings of the first twelve weddings.
 - How realms are grown. A fingerprint pins the land, landmarks and allowances of all 1,200 weddings.
 - That the page hands the rules the right values. After every event in its tests, it's checked that the realms are the open wedding's, that each entry is its fit's survey at that wedding, that Dock is offered just when they can dock, and that the dance is on the realms as they were arranged, with their land back. These are the tested claims in `game`, and the released page doesn't check them.
@@ -143,7 +155,7 @@ The album and the drafts, where the purple realm is within 999 rows and columns 
 
 | In site/src | What it has |
 |-|-|
-| rules/ | The game, with no page in it. `realm` and `docking` hold the brief's rules, `matchmaker` is the search, `survey` finds one fit's worth, `reclaim` gives land back at docking, `notebook` keeps the best, and `wilds` grows the realms |
+| rules/ | The game, with no page in it. `realm` and `docking` hold the brief's rules, `matchmaker` is the search, `survey` finds one fit's worth, `remedy` chooses the advice on an overlap, `reclaim` gives land back at docking, `notebook` keeps the best, and `wilds` grows the realms |
 | scene/ | Drawings, made from plain values |
 | game, camera, pointer, procession, address, keepsakes, drafts, notebooks | The page's state |
 | app, stage, marks, panel, score, entries, hints, gallery, help, band | Its views |

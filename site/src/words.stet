@@ -1,7 +1,8 @@
 // What the page says to the player.
 import ./rules/courtship { Courtship, Family, Objection, Outcome }
 import ./rules/docking { Docking }
-import ./rules/survey { Survey, can_be_shared }
+import ./rules/remedy { Remedy }
+import ./rules/survey { Survey }
 import ./rules/verdict { splendid_from }
 import ./rules/wedding { Number, couple, realm_name }
 
@@ -53,18 +54,18 @@ pub fn advice(
   is_surveyed: Bool = false,
 ) -> Text {
   overlaps = courtship.overlaps().size
-  spare = courtship.home.allowance_left() + courtship.visitor.allowance_left()
   overlap = overlaps.with_noun("tile overlaps", "tiles overlap")
   if courtship.is_hopeless() {
     "{overlap}, which is more than the families can spare. Try another fit."
-  } else if overlaps > 0
-      and not can_be_shared(courtship.home.chart, courtship.visitor.chart, courtship.pose) {
-    reason = if is_surveyed { "" } else { ", but no sharing can dock" }
-    "{overlap}{reason}. Look for another fit."
-  } else if overlaps > spare {
-    "{overlap}. To pay for that, first restore the land that was shaved elsewhere."
   } else if overlaps > 0 {
-    "{overlap}. Tap a striped tile to shave it, and again to have the other family give it up."
+    match Remedy.of(courtship) {
+      :shave =>
+        "{overlap}. Tap a striped tile to shave it, and again to have the other family give it up."
+      :restore => "{overlap}. To pay for that, first restore the land that was shaved elsewhere."
+      :pass_along => "{overlap}. Tap a tile that has already been given up, to change who loses it."
+      :another_fit if is_surveyed => "{overlap}. Look for another fit."
+      :another_fit => "{overlap}, but no sharing can dock. Look for another fit."
+    }
   } else if stretch >= best {
     "The coasts meet for {steps(stretch)}, and the page found nothing longer. Time to dock!"
   } else if stretch > 0 {

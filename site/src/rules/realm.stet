@@ -55,6 +55,15 @@ pub fn Realm.allowance_left(self) -> Int {
   @chart.allowance - @lost().size
 }
 
+// What's left, as a chart of its own. Shaving that is like shaving this realm further.
+pub fn Realm.remainder(self) -> Chart {
+  claim is_same_land(result.land, @land) and result.landmarks == @chart.landmarks
+  claim result.allowance == @allowance_left()
+
+  if @lost().is_empty() { return @chart }
+  Chart.of(@land, @chart.landmarks, @allowance_left()) else panic("a realm is in one piece")
+}
+
 // The family would be content to be left with this land.
 spec fn is_enough(kept: [Hex], chart: Chart) -> Bool {
   is_one_piece(kept)
