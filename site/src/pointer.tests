@@ -23,3 +23,55 @@ test "turning the visitor while it's held shaves nothing" {
   tap_at(tab, 1, 4)
   expect gauges(tab)[0] == "17 steps"
 }
+
+// Every way to move the visitor without moving the pointer.
+type Flight = left | right | up | down | q | e | wheel_up | wheel_down | button | my_best
+
+fn fly(tab: BrowserTab, flight: Flight) {
+  match flight {
+    :left | :right | :up | :down | :q | :e => tab.press(flight.name)
+    :wheel_up => tab.scroll_by(css(".realms"), 0, -100)
+    :wheel_down => tab.scroll_by(css(".realms"), 0, 100)
+    :button => tab.press_in("Turn left", "enter")
+    :my_best => tab.press_in("Back to my best, of 1 step", "enter")
+  }
+
+  wait(250ms)  // The wheel rests after each turn.
+}
+
+table Flight.back(self) -> Flight {
+  :left         => :right
+  :right        => :left
+  :up           => :down
+  :down         => :up
+  :q or :button => :e
+  :e            => :q
+  :wheel_up     => :wheel_down
+  :wheel_down   => :wheel_up
+  :my_best      => :right
+}
+
+// The pressed tile is the home realm's, so that it could be shaved wherever the visitor goes.
+test "a press is no tap if the visitor moves meanwhile, by any means, even if it comes back" {
+  set_time_limit(2m)
+  tab = open_tab("/?wedding=1")
+  tab.set_frame_rate(5)
+  tab.click("Music")
+  press_keys(tab, "left left d ctrl+z right")
+  flight = each(Flight.all)
+  start = visitor_stance(tab)
+  for comes_back in [true, false] {
+    hold(tab, 1, 0)
+    fly(tab, flight)
+    expect visitor_stance(tab) != start
+    if comes_back { fly(tab, flight.back()) }
+    tab.pointer_up()
+    expect allowances(tab) == untouched and (visitor_stance(tab) == start) == comes_back
+  }
+
+  // Keys that don't move it leave the next press a tap.
+  hold(tab, 1, 0)
+  press_keys(tab, "s h")
+  tab.pointer_up()
+  expect tab.is_visible("Given up by Applemere, column 1, row 0")
+}
