@@ -24,13 +24,15 @@ pub type Phase = arranging | docked(Docking, arranged: Docking) | shown_best(Doc
 
 pub data Finding { survey: Survey, was_crowded_out: Bool = false }
 
+// `start` is how things stood when the visitor was picked up, and `has_flown` is whether it has
+// turned or slid since.
+data Drag { start: Courtship, has_flown: Bool = false }
+
 pub var wedding = Wedding(address.asked_for else keepsakes.album.next_to_play())
 pub var phase = Phase.arranging
 pub var courtship = as_left(@wedding)
 var history = undo.History<Courtship>.new()
-
-// While the visitor is being dragged, this is how things stood when it was picked up.
-var before_drag: Courtship? = none
+var drag: Drag? = none
 
 // What came of the last tap, until something else happens.
 pub var outcome = Outcome {}
@@ -64,7 +66,8 @@ pub live spots = Set.of(@overlaps + @courtship.scars(:home) + @courtship.scars(:
 
 pub live contacts = @courtship.settled_contacts()
 pub live stretch = longest_line(@contacts)
-pub live is_dragging = @before_drag is not none
+pub live is_dragging = @drag is not none
+pub live is_held_still = @drag is some(drag) and not drag.has_flown
 pub live is_arranging = @phase is :arranging
 live is_at_rest = @is_arranging and not @is_dragging
 pub live can_dock = @overlaps.is_empty() and not @stretch.is_empty()
@@ -120,7 +123,7 @@ pub fn open(number: Number) {
   if number == @wedding.number { return }
   @wedding = Wedding(number)
   @phase = :arranging
-  @before_drag = none
+  @drag = none
   @history.clear()
   replace_with(as_left(@wedding))
   read_notebook()
@@ -134,6 +137,7 @@ fn arrange(take next: Courtship) {
 }
 
 fn replace_with(take next: Courtship) {
+  if edit @drag is some(drag) and next.pose != @courtship.pose { drag.has_flown = true }
   @courtship = next
   @outcome = Outcome {}
 }
@@ -200,15 +204,15 @@ fn save_notebook() {
 }
 
 pub fn pick_up() {
-  if @is_at_rest { @before_drag = @courtship }
+  if @is_at_rest { @drag = Drag { start: @courtship } }
 }
 
 pub fn put_down() {
-  before = @before_drag.take() else return
-  if before != @courtship { @history.record(before) }
+  start = @drag.take()?.start else return
+  if start != @courtship { @history.record(start) }
 }
 
-pub fn cancel_drag() { replace_with(@before_drag.take() else return) }
+pub fn cancel_drag() { replace_with(@drag.take()?.start else return) }
 
 pub fn take_back() {
   if not @is_arranging { return undock() }

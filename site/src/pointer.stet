@@ -54,7 +54,7 @@ fn steer(shift: Point) {
 }
 
 pub fn lift(event: PointerEvent) {
-  is_tap = @pointers.lift(event) and game.is_dragging
+  is_tap = @pointers.lift(event) and game.is_held_still
   if @pointers.count() == 0 { game.put_down() }
   if is_tap { game.trim(place_of(event)) }
 }
