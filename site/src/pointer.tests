@@ -1,5 +1,6 @@
 import test_tabs { BrowserTab, css, open_tab, wait }
-import ./player { allowances, gauges, point_at, press_keys, tap_at, visitor_stance }
+import ./player { allowances, fly_to_the_fit, gauges, point_at, press_keys, tap_at, visitor_stance }
+import ./scene/paths { tile_path }
 
 with test_tabs
 
@@ -72,6 +73,28 @@ test "a press is no tap if the visitor moves meanwhile, by any means, even if it
   // Keys that don't move it leave the next press a tap.
   hold(tab, 1, 0)
   press_keys(tab, "s h")
+  tab.pointer_up()
+  expect tab.is_visible("Given up by Applemere, column 1, row 0")
+}
+
+// The tile that has the mouse's outline.
+fn outlined(tab: BrowserTab) -> Hex? {
+  if tab.count(css(".hovered")) == 0 { return none }
+  path = tab.attribute(css(".hovered"), "d")
+  places = List.filled_by(21 * 21, i => Hex { q: i % 21 - 6, r: i / 21 - 6 })
+  places.first_where(place => path == tile_path(place, 0.95)) else panic("it's on no tile")
+}
+
+test "the outline stays under a resting mouse as the view moves" {
+  tab = open_tab("/?wedding=1")
+  tab.set_frame_rate(5)
+  wait(2s)
+  point_at(tab, 3, 0)
+  expect outlined(tab) == Hex { q: 3, r: 0 }
+  fly_to_the_fit(tab)
+  wait(2s)
+  expect outlined(tab) == Hex { q: 1, r: 0 }
+  tab.pointer_down()
   tab.pointer_up()
   expect tab.is_visible("Given up by Applemere, column 1, row 0")
 }
