@@ -1,4 +1,4 @@
-import test_tabs { BrowserTab, css, open_tab, wait }
+import test_tabs { BoundingBox, BrowserTab, css, open_tab, wait }
 import ./player { allowances, fly_to_the_fit, gauges, point_at, press_keys, tap_at, visitor_stance }
 import ./scene/paths { tile_path }
 
@@ -97,4 +97,92 @@ test "the outline stays under a resting mouse as the view moves" {
   tab.pointer_down()
   tab.pointer_up()
   expect tab.is_visible("Given up by Applemere, column 1, row 0")
+}
+
+// What can change the place under a mouse that keeps still.
+type Upset = slide | zoom_out | undo | undock | resize | scroll | another_wedding
+
+fn rest_and_upset(tab: BrowserTab, upset: Upset) -> BoundingBox {
+  match upset {
+    :undo => fly_to_the_fit(tab)
+    :undock => press_keys(tab, "left left")
+    :scroll => tab.resize(500, 330)
+    :another_wedding => {
+      tab.click("Album")
+      tab.click(css("strong", text: "2. Tobias & Noor"))
+    }
+    else => {}
+  }
+
+  wait(2s)
+  point_at(tab, if upset == :another_wedding { 0 } else { 3 }, 0)
+  mouse = tab.bounding_box(css(".hovered"))
+  match upset {
+    :slide => fly_to_the_fit(tab)
+    :zoom_out => press_keys(tab, "left ".repeat(16))
+    :undo => press_keys(tab, "ctrl+z ".repeat(4))
+    :undock => press_keys(tab, "d ctrl+z")
+    :resize => tab.resize(1100, 800)
+    :scroll => tab.focus("Ask for a hint")
+    :another_wedding => tab.back()
+  }
+
+  BoundingBox {
+    x: mouse.x + mouse.width / 2.0,
+    y: mouse.y + mouse.height / 2.0,
+    width: 1.0,
+    height: 1.0,
+  }
+}
+
+// Lets go, and expects that nothing was shaved but what these outlines were on.
+fn release_on(tab: BrowserTab, outlines: [Hex?]) {
+  tab.pointer_up()
+  for place in outlines.filter_map(outline => outline) {
+    expect tab.count(css(".scar")) == 0
+      or tab.count(css(".spot[aria-label^=Given][aria-label$='column {place.q}, row {place.r}']"))
+        == 1
+  }
+}
+
+test "whatever moves under a resting mouse, an outline is under it, and a click shaves no other" {
+  set_time_limit(2m)
+  tab = open_tab("/?wedding=1")
+  tab.set_frame_rate(5)
+  tab.click("Music")
+  mouse = rest_and_upset(tab, each(Upset.all))
+  for _ in 0..5 {
+    wait(200ms)
+    expect outlined(tab) is none or tab.bounding_box(css(".hovered")).overlaps(mouse)
+  }
+
+  before = outlined(tab)
+  tab.pointer_down()
+  release_on(tab, [before, outlined(tab)])
+}
+
+test "a click shaves the outlined tile, though the mouse or the view slips before it's let go" {
+  tab = open_tab("/?wedding=1")
+  tab.set_frame_rate(5)
+  wait(2s)
+
+  // (3, 0) and (2, 0) meet where x is 86.6.
+  tab.point_at(css(".realms"), 87.5, 0.0)
+  is_view_moving = each(false, true)
+  if is_view_moving { fly_to_the_fit(tab) }
+  before = outlined(tab)
+  tab.pointer_down()
+  if is_view_moving { wait(2s) } else { tab.point_at(css(".realms"), 85.5, 0.0) }
+  expect before is not none and outlined(tab) == before
+  release_on(tab, [before])
+  expect tab.count(css(".scar")) == 1
+}
+
+test "there's no outline during a press that's no longer a tap" {
+  tab = open_tab("/?wedding=1")
+  tab.set_frame_rate(5)
+  hold(tab, 1, 0)
+  expect outlined(tab) == Hex { q: 1, r: 0 }
+  each(tab.press("e"), point_at(tab, 2, 0))
+  expect outlined(tab) is none
 }
