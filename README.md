@@ -44,6 +44,7 @@ Where the brief is silent:
 - A saved dance that can't be read at all is left out, and the others stay. If the saved text isn't even JSON, the album starts empty. Either way, the next save keeps the old text in the browser's storage, under the album's key with `.replaced` or `.unread` after it.
 - A finger that just misses an overlap or a shaved tile still taps it, unless it's on the middle half of another tile.
 - A press during which the purple realm turns or slides, by any means, is no tap, even if it ends where it began.
+- The mouse's outline is on the tile that a click would tap, even as the view moves. It stays on a pressed tile until the press ends or is no longer a tap. If the window is resized or scrolled, it goes until the mouse next moves.
 - An arrangement is saved as a draft at each move, without its undo steps or hints. If two tabs have the same wedding, the later move wins. A draft that can't be saved is only missed at the next visit, since the page doesn't report it.
 - Docking removes the draft only if the album, as the browser has saved it, has a dance at that wedding that's at least as long. Otherwise the draft stays as it was arranged, and the page says that it couldn't save.
 - An address that names no wedding opens the first that has nothing saved. That choice alone doesn't replay the album, which would slow the page's opening.

@@ -1,4 +1,5 @@
 // What the mouse, a pen or a finger does in the sky.
+import page
 import extra/gestures
 import ./camera
 import ./game
@@ -13,8 +14,28 @@ var pointers = gestures.Pointers.new()
 // The visitor moves by whole tiles. This is how far the drag has gone beyond the last of them.
 var slack = Point {}
 
-// The place that a mouse is resting on.
-pub var hovered: Hex? = none
+// The latest event of a mouse or a pen that's in the sky.
+var cursor: PointerEvent? = none
+
+// The place that was outlined when the button went down, until the pointer is dragged away.
+var pressed: Hex? = none
+
+// The place that a click would tap. The view can move under a mouse that keeps still.
+pub live hovered: Hex? = if not game.is_dragging {
+  @cursor.map(event => place_of(event))
+} else if game.is_held_still {
+  @pressed
+} else {
+  none
+}
+
+// If the drawing is resized or scrolled, the mouse's place in it isn't known until it next moves.
+task lose_cursor {
+  run while @cursor is not none
+
+  box = page.rect(".realms")
+  await page.watch_rect(".realms", now => if now != box { @cursor = none })
+}
 
 fn box_of(event: PointerEvent) -> Point { Point { x: event.width, y: event.height } }
 
@@ -24,16 +45,23 @@ fn place_of(event: PointerEvent) -> Hex {
   tile_aimed_at(point, game.spots, reach)
 }
 
+fn follow(event: PointerEvent) {
+  @cursor = if event.touch { none } else { event }
+}
+
 pub fn press(event: PointerEvent) {
   if event.button != 0 { return }
+  follow(event)
+  @pressed = @hovered
   @pointers.press(event)
   @slack = Point {}
   game.pick_up()
 }
 
 pub fn move(event: PointerEvent) {
-  @hovered = if event.touch or game.is_dragging { none } else { place_of(event) }
+  follow(event)
   motion = @pointers.move(event) else return
+  @pressed = none
   shift = Point { x: motion.dx, y: motion.dy } * camera.frame.units_per_pixel(box_of(event))
   if motion.pointer_count > 1 {
     // The first finger of a pinch looked like a drag.
@@ -55,11 +83,12 @@ fn steer(shift: Point) {
 
 pub fn lift(event: PointerEvent) {
   is_tap = @pointers.lift(event) and game.is_held_still
+  place = if event.touch { place_of(event) } else { @hovered }
   if @pointers.count() == 0 { game.put_down() }
-  if is_tap { game.trim(place_of(event)) }
+  if is_tap { game.trim(place else return) }
 }
 
-pub fn leave() { @hovered = none }
+pub fn leave() { @cursor = none }
 
 pub fn cancel(event: PointerEvent) {
   @pointers.cancel(event)
