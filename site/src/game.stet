@@ -80,6 +80,10 @@ tested claim every entry in @notebook.entries {
   Survey.of(@wedding.home, @wedding.visitor, entry.courtship.pose) == :worth(entry)
 }
 
+tested claim if @finding is some(finding) {
+  @is_arranging and finding.survey == Survey.of(@wedding.home, @wedding.visitor, @courtship.pose)
+}
+
 tested claim @can_dock == ((Docking.of(@courtship).steps() > 0) catch _ { false })
 
 tested claim if @phase is :docked(docking, _) | :shown_best(docking) {

@@ -1,5 +1,7 @@
 import test_tabs { BrowserTab, css, open_blank_tab, open_tab, wait }
-import ./player { finding, herald, numbers_of, point_at, press_keys, tap_at, visitor_stance }
+import ./player {
+  finding, fly_to_the_fit, herald, numbers_of, point_at, press_keys, tap_at, visitor_stance,
+}
 
 with test_tabs
 
@@ -50,4 +52,115 @@ test "a refusal outlasts a pinch, and a finding is only hidden by a drag that's 
   expect finding(tab).starts_with("This fit is worth 1 step.")
   tab.pointer_up()
   expect finding(tab).starts_with("This fit is worth 1 step.")
+}
+
+type NoMove =
+  | pinch
+  | sliding_pinch
+  | interrupted_touch
+  | escaped_drag
+  | undone_drag
+  | drag_and_back
+  | turn_and_back
+  | tap_on_the_sky
+  | undo_of_nothing
+  | refused_docking
+  | hint
+
+fn drag_away(tab: BrowserTab) {
+  point_at(tab, 8, 3)
+  tab.pointer_down()
+  point_at(tab, 6, 3)
+  expect finding(tab) == "" and tab.count(css(".refused, .protected")) == 0
+}
+
+fn slide_a_finger(tab: BrowserTab) {
+  tab.finger_down(css(".stage"), 150.0, 300.0)
+  tab.finger_move(css(".stage"), 50.0, 300.0)
+  expect finding(tab) == ""
+}
+
+fn make(tab: BrowserTab, no_move: NoMove) {
+  match no_move {
+    :pinch | :sliding_pinch => {
+      if no_move == :pinch {
+        tab.finger_down(css(".stage"), 150.0, 300.0)
+      } else {
+        slide_a_finger(tab)
+      }
+
+      finish_pinch(tab)
+    }
+    :interrupted_touch => {
+      slide_a_finger(tab)
+      tab.cancel_touch()
+    }
+    :escaped_drag | :undone_drag => {
+      drag_away(tab)
+      tab.press(if no_move == :escaped_drag { "escape" } else { "ctrl+z" })
+      tab.pointer_up()
+    }
+    :drag_and_back => {
+      drag_away(tab)
+      point_at(tab, 8, 3)
+      tab.pointer_up()
+    }
+    :turn_and_back => {
+      tab.pointer_down()
+      press_keys(tab, "e q")
+      tab.pointer_up()
+    }
+    :tap_on_the_sky => tap_at(tab, 4, 5)
+    :undo_of_nothing => tab.press("ctrl+z")
+    :refused_docking => tab.press("d")
+    :hint => tab.press("h")
+  }
+}
+
+// Returns all that's then said.
+fn survey_and_be_refused(tab: BrowserTab) -> Text {
+  tab.set_frame_rate(5)
+  tab.press("s")
+  tap_at(tab, 1, 1)
+  expect herald(tab).starts_with("{refusal} The realms don't touch")
+  herald(tab)
+}
+
+test "whatever leaves nothing to undo leaves a refusal and a finding as they were" {
+  set_time_limit(2m)
+  tab = open_tab("/?wedding=1")
+  said = survey_and_be_refused(tab)
+  make(tab, each(NoMove.all))
+  expect tab.is_disabled("Undo") and herald(tab) == said and tab.count(css(".protected")) == 1
+}
+
+test "a drag that changes the fit is a move, and no later drag or undo brings the words back" {
+  tab = open_tab("/?wedding=1")
+  _ = survey_and_be_refused(tab)
+  drag_away(tab)
+  tab.pointer_up()
+  if each(true, false) {
+    tab.pointer_down()
+    point_at(tab, 8, 3)
+    tab.pointer_up()
+  } else {
+    tab.press("ctrl+z")
+  }
+
+  expect visitor_stance(tab) == (8, 3, 120.0) and herald(tab).starts_with("Drag Heatherhigh")
+}
+
+test "a cancelled drag takes back what was said of a cut that the keys made during it" {
+  tab = open_tab("/?wedding=1")
+  tab.set_frame_rate(5)
+  fly_to_the_fit(tab)
+  tab.press("s")
+  said = herald(tab)
+  wait(2s)
+  point_at(tab, 4, 2)
+  tab.pointer_down()
+  tab.press_in("Overlap, column 1, row 4", "enter")
+  expect herald(tab).starts_with("Applemere gives up 1 tile. 1 tile overlaps.")
+  tab.press("escape")
+  expect herald(tab) == said
 }
