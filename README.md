@@ -62,7 +62,9 @@ Surveys:
 
 - A *sharing* makes one family or the other give up each overlapping tile, under the usual rules for cuts. It starts from whole realms, and cuts nothing outside the overlap, though land may fall.
 - A fit's worth is the longest dance of any sharing. Among equals, the survey takes the one that loses the fewest tiles in all. Then it takes the one in which green keeps the first overlapping tile on which they differ, reading rows from the top, left to right. A tile that falls isn't kept.
-- The page gives the worth and each family's loss, or says that the realms don't touch or that no sharing can dock. That stays until the next move. A refused tap, a pinch and a hint aren't moves. A survey clears what was said of the last tap.
+- The page gives the worth and each family's loss, or says that the realms don't touch or that no sharing can dock. A survey clears what was said of the last tap.
+- A finding stays until the next move, and so does what was said of a tap. A refused tap, a tap on empty sky, a hint, a pinch and an undo with nothing to undo aren't moves, and nor is a drag that's cancelled or that changes nothing.
+- During a drag, both show only while the realms stand as they did when it began, so a finding never shows for another fit.
 - A survey moves and shaves nothing, is no step to undo, and costs no rings. It does nothing during a drag or once docked.
 
 The advice, where tiles overlap:

@@ -24,21 +24,21 @@ pub type Phase = arranging | docked(Docking, arranged: Docking) | shown_best(Doc
 
 pub data Finding { survey: Survey, was_crowded_out: Bool = false }
 
-// `start` is how things stood when the visitor was picked up, and `has_flown` is whether it has
-// turned or slid since.
-data Drag { start: Courtship, has_flown: Bool = false }
+// What came of the last tap, and what the last survey found. Both stay until the next move.
+pub data News { outcome: Outcome = Outcome {}, finding: Finding? = none }
+
+data Drag {
+  start: Courtship,  // How things stood when the visitor was picked up.
+  news: News = News {},  // What was said of that, while things stand otherwise.
+  has_flown: Bool = false,  // Whether the visitor has turned or slid since.
+}
 
 pub var wedding = Wedding(address.asked_for else keepsakes.album.next_to_play())
 pub var phase = Phase.arranging
 pub var courtship = as_left(@wedding)
 var history = undo.History<Courtship>.new()
 var drag: Drag? = none
-
-// What came of the last tap, until something else happens.
-pub var outcome = Outcome {}
-
-// What the last survey found, until the next move.
-pub var finding: Finding? = none
+pub var news = News {}
 
 pub var notebook = notebooks.at(@wedding)
 pub var is_notebook_unsaved = false
@@ -80,7 +80,7 @@ tested claim every entry in @notebook.entries {
   Survey.of(@wedding.home, @wedding.visitor, entry.courtship.pose) == :worth(entry)
 }
 
-tested claim if @finding is some(finding) {
+tested claim if @news.finding is some(finding) {
   @is_arranging and finding.survey == Survey.of(@wedding.home, @wedding.visitor, @courtship.pose)
 }
 
@@ -117,12 +117,6 @@ task keep_draft {
   }
 }
 
-task forget_finding {
-  restart on @courtship, @is_arranging
-
-  @finding = none
-}
-
 pub fn open(number: Number) {
   if number == @wedding.number { return }
   @wedding = Wedding(number)
@@ -140,10 +134,16 @@ fn arrange(take next: Courtship) {
   replace_with(next)
 }
 
+// A drag may yet turn out to be no move, so it only sets the news aside.
 fn replace_with(take next: Courtship) {
-  if edit @drag is some(drag) and next.pose != @courtship.pose { drag.has_flown = true }
+  old_news = replace(edit @news, News {})
+  if edit @drag is some(drag) {
+    if next.pose != @courtship.pose { drag.has_flown = true }
+    if @courtship == drag.start { drag.news = old_news }
+    if next == drag.start { @news = drag.news }
+  }
+
   @courtship = next
-  @outcome = Outcome {}
 }
 
 fn is_tethered(courtship: Courtship) -> Bool {
@@ -166,7 +166,7 @@ pub fn trim(place: Hex) {
   var next = @courtship
   result = next.trim_at(place)
   arrange(next)
-  @outcome = result
+  if result != Outcome {} { @news.outcome = result }
 }
 
 pub fn restore_all() {
@@ -179,7 +179,6 @@ pub fn return_to_record() { arrange(@record?.courtship else return) }
 
 pub fn survey_fit() {
   if not @is_at_rest { return }
-  @outcome = Outcome {}
   fit = @courtship.pose
   survey = Survey.of(@wedding.home, @wedding.visitor, fit)
   if survey is :worth(docking) {
@@ -187,7 +186,8 @@ pub fn survey_fit() {
     save_notebook()
   }
 
-  @finding = Finding { survey, was_crowded_out: survey is :worth(_) and not @notebook.lists(fit) }
+  was_crowded_out = survey is :worth(_) and not @notebook.lists(fit)
+  @news = News { finding: Finding { survey, was_crowded_out } }
 }
 
 pub fn choose(entry: Docking) {
@@ -216,13 +216,17 @@ pub fn put_down() {
   if start != @courtship { @history.record(start) }
 }
 
-pub fn cancel_drag() { replace_with(@drag.take()?.start else return) }
+pub fn cancel_drag() {
+  arrange(@drag?.start else return)
+  @drag = none
+}
 
 pub fn take_back() {
   if not @is_arranging { return undock() }
   if @is_dragging { return cancel_drag() }
+  if not @can_undo { return }
   @history.undo(edit @courtship)
-  @outcome = Outcome {}
+  @news = News {}
 }
 
 pub fn dock() {
@@ -232,7 +236,7 @@ pub fn dock() {
   docking = with_land_back(arranged)
   arrange(docking.courtship)
   keepsakes.remember(@wedding, docking)
-  @outcome = Outcome {}
+  @news = News {}
   @phase = :docked(docking, arranged)
 }
 

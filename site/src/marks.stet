@@ -37,8 +37,8 @@ pub view Disputes() {
     }
   }
   for place in @places key place { <Spot place={place}/> }
-  if game.outcome.is_refused() {
-    for place in Set.of(game.outcome.objections.filter_map(protected_place)) key place {
+  if game.news.outcome.is_refused() {
+    for place in Set.of(game.news.outcome.objections.filter_map(protected_place)) key place {
       <path class="protected" d={tile_path(place, 1.0)}/>
     }
   }

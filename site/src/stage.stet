@@ -75,7 +75,7 @@ view Realms() {
 view Herald() {
   live report = match game.phase {
     :docked(docking, arranged) => words.land_back(game.wedding.number, arranged, docking)
-    else => words.report(game.wedding.number, game.outcome)
+    else => words.report(game.wedding.number, game.news.outcome)
   }
 
   live advice = match game.phase {
@@ -84,7 +84,7 @@ view Herald() {
       game.courtship,
       game.stretch.size,
       game.best.steps(),
-      is_surveyed: game.finding is not none,
+      is_surveyed: game.news.finding is not none,
     )
     :docked(docking, _) =>
       words.announcement(game.wedding.number, docking.steps(), procession.is_over)
@@ -93,9 +93,9 @@ view Herald() {
   }
 
   <div class="herald" role="status">
-    <p class.refused={game.outcome.is_refused()}>
+    <p class.refused={game.news.outcome.is_refused()}>
       if not @report.is_empty() { <strong>{@report}</strong> " " }
-      if game.finding is some(finding) {
+      if game.news.finding is some(finding) {
         <b class="finding">
           {words.finding(game.wedding.number, finding.survey)}
           if finding.was_crowded_out {
