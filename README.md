@@ -9,10 +9,6 @@ It's written in Stet, and drawn in HTML and SVG. Stet's pages are experimental, 
     stet prove
     stet release        # writes the site to site/dist
 
-## A question for the owner
-
-**Who gets back a place that both families have lost?** Only one can, since docked realms never overlap, and the ticket doesn't say which. For now it goes the way that brings back the most tiles in all, then the way that gives the longer dance, and then to green.
-
 ## Playing
 
 1. **Fit.** Drag anywhere in the sky to slide the purple realm, and turn it with the buttons or the wheel. The keys are the arrows, Q and E.
@@ -53,10 +49,11 @@ Land that comes back at docking:
 
 - When the player docks, the families take back all that they can of their lost land that lies in open sky, whether it was shaved or fell. The purple realm doesn't move.
 - A lost tile that the other realm stands on stays lost, and so does land that could only hang from it. If such a tile had fallen with a cut that's now taken back, it counts as shaved from then on.
+- A place that both families have lost can go back to only one. It goes the way that brings back the most tiles in all, then the way that gives the longer dance, and then to green.
 - Docking never costs a family a tile, and the dance is never shorter than the stretch that was shown before it. That stretch, and whether Dock is offered, go by the realms as they stand.
 - The dance, the rings, the allowances and the album go by the realms with the land back. A survey, the page's best and a dance that's already in the album get nothing back.
 - Until the player undocks or asks for the page's best, the page says how many tiles each family got back, naming only those that got any.
-- The land stays after undocking, and its return is one step to undo. If nothing comes back, there's no step, and nothing is said.
+- The land stays after undocking, and its return is one step to undo. If nothing comes back, there's no step, and nothing is said. Docking during a drag leaves two steps to undo: the drag, and the land's return.
 
 Surveys:
 
@@ -88,6 +85,12 @@ The notebook:
 - **The keyboard has no cursor for all the land.** It shaves other land only by way of an overlap: fly the visitor over the tile, shave it, and fly off. No wedding's best needs that.
 - **The bare address doesn't replay the album.** So it skips a wedding whose saved dance has been edited so that it no longer replays, though its card says "Not yet wed".
 - **Saves may not outlast a crash.** The album, the drafts and the notebooks are in the browser's local storage, where a browser that's killed can lose the last minute of saves.
+- **A damaged album goes without a notice.** If it can't be read at all, it starts empty. A saved dance that no longer replays is replaced by the next, and no copy is kept.
+- **Tabs share a wedding's draft.** Docking in one tab drops another tab's draft of that wedding.
+- **Striking out an entry can't be undone.**
+- **On a very small screen, a message can hide land.**
+- **A wheel that reports lines or pages may not turn the realm.**
+- **A drag whose release is never heard goes on until Escape.**
 
 ## What's proved
 
