@@ -28,6 +28,12 @@ From [the brief](SPEC.md):
 - Trimmed land is counted in whole tiles, against each family's own allowance.
 - A cut that would remove or detach a tower or an orchard is refused.
 
+These must always hold too:
+
+- Docking never removes a draft unless the saved album has that dance, or one at least as long.
+- The advice to tap a striped tile is given only where shaving striped tiles can lead to a docking, and the advice to restore only where land was shaved elsewhere.
+- A click never shaves a tile other than the outlined one.
+
 Where the brief is silent:
 
 - Land is made of hexagons. A realm slides by whole tiles and turns by sixths, and may fly over the other on its way.
@@ -96,7 +102,7 @@ The notebook:
 
 The proofs are of the game's rules, and hold for any realms and any sequence of moves. They all have two gaps:
 
-- They stop short of the page. Which tile a tap lands on, the figures, messages and advice that are shown, undo, and the browser's storage are only tested.
+- They stop short of the page, but for one on when a draft is removed. Which tile a tap lands on, the figures, messages and advice that are shown, undo, and the browser's storage are only tested.
 - Nothing proves that the code won't panic or run forever.
 
 The brief's rules, which also hold for the page's best, a survey, a draft and a dance from the album:
@@ -147,6 +153,7 @@ The album and the drafts, where the purple realm is within 999 rows and columns 
 - The album keeps the longer of a new dance and the saved one, and leaves other weddings alone. A saved dance counts as none if its moves don't replay to the length saved with them, so then any dance replaces it.
 - A dance that's kept replays to the same length. That it also comes back with the same fit and land is only tested, and so is what's rescued from a damaged album.
 - A draft replays to the same fit and the same land.
+- The page discards a draft only after it has checked that the saved album has a dance for that wedding, or that the realms are at their opening. What those two checks answer, and that the dance is compared with the one just docked, is only tested.
 
 ## What's only tested
 
@@ -155,8 +162,8 @@ The album and the drafts, where the purple realm is within 999 rows and columns 
 - That the advice to tap a striped tile can be followed. It's compared with a slow model that tries the taps in every order, at every fit of the first wedding, and after random taps at the others.
 - Which lost tiles count as shaved, and which as fallen, once land has come back. The land itself is also compared with a slow model that grows it back tile by tile, at random dockings of the first twelve weddings.
 - How realms are grown. A fingerprint pins the land, landmarks and allowances of all 1,200 weddings.
-- That the page hands the rules the right values. After every event in its tests, it's checked that the realms are the open wedding's, that each entry is its fit's survey at that wedding, that Dock is offered just when they can dock, and that the dance is on the realms as they were arranged, with their land back. These are the tested claims in `game`, and the released page doesn't check them.
-- All that the page shows and does: the drawing, the figures and messages, dragging, pinching, the keys, undo, the dance and saving, with an album, a draft or a notebook that's been edited or damaged too. The layout is tried in windows from 320 by 256 up. The tests check the tune's notes and its switch, but nothing listens to the sound.
+- That the page hands the rules the right values. After every event in its tests, it's checked that the realms are the open wedding's, that each entry is its fit's survey at that wedding, that a finding is the survey of the fit that's shown, that Dock is offered just when they can dock, and that the dance is on the realms as they were arranged, with their land back. These are the tested claims in `game`, and the released page doesn't check them.
+- All that the page shows and does: the drawing, the figures and messages, dragging, pinching, the mouse's outline, the keys, undo, the dance and saving, with full storage, and with an album, a draft or a notebook that's been edited or damaged too. The layout is tried in windows from 320 by 256 up. The tests check the tune's notes and its switch, but nothing listens to the sound.
 
 ## The code
 
