@@ -28,8 +28,8 @@ pub data Finding { survey: Survey, was_crowded_out: Bool = false }
 pub data News { outcome: Outcome = Outcome {}, finding: Finding? = none }
 
 data Drag {
-  start: Courtship,  // How things stood when the visitor was picked up.
-  news: News = News {},  // What was said of that, while things stand otherwise.
+  start: Courtship,         // How things stood when the visitor was picked up.
+  news: News = News {},     // What was said of that, while things stand otherwise.
   has_flown: Bool = false,  // Whether the visitor has turned or slid since.
 }
 
