@@ -52,7 +52,7 @@ fn follow(event: PointerEvent) {
 pub fn press(event: PointerEvent) {
   if event.button != 0 { return }
   follow(event)
-  @pressed = @hovered
+  @pressed = if game.is_dragging { none } else { @hovered }
   @pointers.press(event)
   @slack = Point {}
   game.pick_up()

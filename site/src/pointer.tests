@@ -183,6 +183,6 @@ test "there's no outline during a press that's no longer a tap" {
   tab.set_frame_rate(5)
   hold(tab, 1, 0)
   expect outlined(tab) == Hex { q: 1, r: 0 }
-  each(tab.press("e"), point_at(tab, 2, 0))
+  each(tab.press("e"), point_at(tab, 2, 0), tab.finger_down(css(".stage"), 150.0, 300.0))
   expect outlined(tab) is none
 }
