@@ -1,5 +1,5 @@
 import test_tabs { BoundingBox, BrowserTab, css, open_tab, wait }
-import ./player { fill_the_notebook, gauges, make_the_match }
+import ./player { draw_fewer_frames, fill_the_notebook, gauges, make_the_match }
 
 with test_tabs
 
@@ -70,7 +70,7 @@ test "there's room for the Dock button on half of a phone's screen" {
 test "in a window of any size, nothing is cut off" {
   set_time_limit(120s)
   tab = open_tab("/?wedding=36")
-  tab.set_frame_rate(2)
+  draw_fewer_frames(tab, per_second: 2)
   var faults = List<Text>()
   for width in [320, 560, 561, 800, 801, 1000, 1001, 1280] {
     for height in [256, 560, 561, 800] {
@@ -109,7 +109,7 @@ fn is_inside(inner: BoundingBox, outer: BoundingBox) -> Bool {
 test "nothing that's clicked at random breaks the page" {
   set_time_limit(120s)
   tab = open_tab("/")
-  tab.set_frame_rate(10)
+  draw_fewer_frames(tab, per_second: 10)
   make_the_match(tab)
   tab.run_random_steps(60)
 }

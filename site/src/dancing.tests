@@ -1,7 +1,7 @@
 import test_tabs { css, open_tab, role, wait }
 import ./player {
-  allowances, dock_and_skip, fly_to_the_fit, gauges, herald, make_a_poor_match, make_the_match,
-  press_keys, visitor_stance,
+  all_spent, allowances, dock_and_skip, fly_to_the_fit, gauges, herald, make_a_poor_match,
+  make_the_match, press_keys, undock, untouched, visitor_stance,
 }
 
 with test_tabs
@@ -59,12 +59,12 @@ test "the page's best can be shown, and the player's own comes back afterward" {
   tab.click("Show the page's best")
   wait(5s)
   expect visitor_stance(tab) == (4, 2, 0.0) and tab.count(css(".dancer")) == 17
-  expect allowances(tab) == ["Can spare 0 of 1 tile", "Can spare 0 of 1 tile"]
+  expect allowances(tab) == all_spent
   expect gauges(tab) == ["3 steps", "17 steps"] and tab.count(css(".firework")) == 0
 
   tab.click("Undock and try again")
   expect visitor_stance(tab) == (5, 2, 0.0) and tab.count(css(".dancer")) == 0
-  expect allowances(tab) == ["Can spare 1 of 1 tile", "Can spare 1 of 1 tile"]
+  expect allowances(tab) == untouched
 }
 
 test "a dance that's broken off starts afresh the next time" {
@@ -72,6 +72,7 @@ test "a dance that's broken off starts afresh the next time" {
   make_the_match(tab)
   tab.press("d")
   wait(2s)
-  press_keys(tab, "ctrl+z d")
+  undock(tab)
+  tab.press("d")
   expect gauges(tab) == ["0 steps", "17 steps"]
 }

@@ -1,6 +1,7 @@
 import test_tabs { BrowserTab, open_tab }
 import ./player {
-  allowances, gauges, make_a_poor_match, make_the_match, press_keys, visitor_stance,
+  album_key, all_spent, allowances, dock_and_undock, draw_fewer_frames, first_draft_key, gauges,
+  make_a_poor_match, make_the_match, press_keys, turn_music_off, undock, visitor_stance,
 }
 import ./rules/album { Album }
 
@@ -23,7 +24,7 @@ test "a docking that can't be saved leaves the draft, until one can" {
   expect tab.is_visible(save_failed)
   tab.reload()
   expect gauges(tab)[0] == "17 steps" and visitor_stance(tab) == (4, 2, 0.0)
-  expect allowances(tab) == ["Can spare 0 of 1 tile", "Can spare 0 of 1 tile"]
+  expect allowances(tab) == all_spent
 
   tab.set_storage_full(false)
   tab.click("Dock and dance")
@@ -34,7 +35,7 @@ test "a docking that can't be saved leaves the draft, until one can" {
 
 // The first wedding's dance, as the next visit would find it.
 fn steps_saved(tab: BrowserTab) -> Int {
-  album = Album.from_saved(tab.stored(:local, "wedding-islands.album") else "") else return 0
+  album = Album.from_saved(tab.stored(:local, album_key) else "") else return 0
   album.dance_at(Wedding(1))?.steps() else 0
 }
 
@@ -46,16 +47,15 @@ fn dock_and_check_the_draft(tab: BrowserTab, steps: Int, is_full: Bool = false) 
     else => make_the_match(tab)
   }
 
-  draft = tab.stored(:local, "wedding-islands.draft.1")
+  draft = tab.stored(:local, first_draft_key)
   expect draft is not none and gauges(tab)[0] == steps.with_noun("step", "steps")
   tab.set_storage_full(is_full)
   tab.press("d")
   expect is_full or steps_saved(tab) >= steps
-  expect tab.stored(:local, "wedding-islands.draft.1")
-    == if steps_saved(tab) >= steps { none } else { draft }
+  expect tab.stored(:local, first_draft_key) == if steps_saved(tab) >= steps { none } else { draft }
 
   tab.set_storage_full(false)
-  tab.press("ctrl+z")
+  undock(tab)
   while tab.is_enabled("Undo") { tab.press("ctrl+z") }
 }
 
@@ -63,8 +63,8 @@ fn dock_and_check_the_draft(tab: BrowserTab, steps: Int, is_full: Bool = false) 
 test "docking removes the draft just when the saved album has a dance that's as long" {
   set_time_limit(2m)
   tab = open_tab("/?wedding=1")
-  tab.set_frame_rate(2)
-  tab.click("Music")
+  draw_fewer_frames(tab, per_second: 2)
+  turn_music_off(tab)
   dock_and_check_the_draft(tab, 3, is_full: each(true, false))
   dock_and_check_the_draft(tab, each(1, 3, 17), is_full: each(true, false))
 }
@@ -73,9 +73,9 @@ test "a docking that couldn't be saved is saved by the next, which removes the d
   tab = open_tab("/?wedding=1")
   make_the_match(tab)
   tab.set_storage_full(true)
-  press_keys(tab, "d ctrl+z d ctrl+z")
+  for _ in 0..2 { dock_and_undock(tab) }
   expect steps_saved(tab) == 0
   tab.set_storage_full(false)
   tab.press("d")
-  expect steps_saved(tab) == 17 and tab.stored(:local, "wedding-islands.draft.1") is none
+  expect steps_saved(tab) == 17 and tab.stored(:local, first_draft_key) is none
 }

@@ -1,7 +1,7 @@
 import test_tabs { BrowserTab, css, open_tab }
 import ./player {
   allowances, choose_entry, dock_and_skip, fill_the_notebook, finding, fly_to_the_fit, gauges,
-  numbers_in, press_keys, visitor_stance, worths,
+  given_up, open_wedding_2_from_the_album, press_keys, visitor_stance, worths,
 }
 
 with test_tabs
@@ -13,16 +13,6 @@ fn losses(tab: BrowserTab) -> List<Text> { tab.texts(css(".losses")) }
 // The positions of the entries that are marked.
 fn marked(tab: BrowserTab) -> List<Int> {
   [1, 2, 3, 4, 5].filter(i => tab.count(css(".notebook li:nth-child({i}) [aria-current]")) == 1)
-}
-
-// The places that a family has given up, as column and row, reading from the top.
-fn given_up(tab: BrowserTab, name: Str) -> Text {
-  spots = `.spot[aria-label^="Given up by ` + name + `"]`
-  labels = List.filled_by(tab.count(css(spots)), i => {
-    tab.attribute(css(".spot:nth-child({i + 1} of {spots})"), "aria-label") else ""
-  })
-
-  labels.map(label => "({numbers_in(label).map(n => n.to_fixed(0)).join(", ")})").join(" ")
 }
 
 test "an entry is chosen as one step to undo, and outlasts that, a docking and a reload" {
@@ -41,8 +31,7 @@ test "an entry is chosen as one step to undo, and outlasts that, a docking and a
   expect tab.count(css(".verdict .won")) == 3 and worths(tab) == [17.0]
   tab.reload()
   expect worths(tab) == [17.0]
-  tab.click("Album")
-  tab.click(css("strong", text: "2. Tobias & Noor"))
+  open_wedding_2_from_the_album(tab)
   expect worths(tab) == []
   tab.back()
   expect worths(tab) == [17.0]

@@ -1,9 +1,7 @@
 import test_tabs { BrowserTab, css, open_tab }
-import ./player { make_a_poor_match, make_the_match }
+import ./player { album_key, make_a_poor_match, make_the_match }
 
 with test_tabs
-
-const album_key = "wedding-islands.album"
 
 test "the album shows each wedding's dance, and opens the one that's chosen" {
   tab = open_tab("/")

@@ -1,8 +1,9 @@
 import random
 import test_tabs { BrowserTab, css, open_tab }
 import ./player {
-  allowances, choose_entry, fill_the_notebook, numbers_in, worths, gauges, make_a_poor_match,
-  make_the_match, point_at, press_keys, visitor_stance,
+  all_spent, allowances, choose_entry, dock_and_undock, draw_fewer_frames, fill_the_notebook,
+  gauges, make_a_poor_match, make_the_match, numbers_in, open_wedding_2_from_the_album, point_at,
+  turn_music_off, visitor_stance, worths,
 }
 
 with test_tabs
@@ -48,7 +49,7 @@ fn make(tab: BrowserTab, move: Move) {
 // Docks and undocks. That may lengthen the stretch and refund land, but never the reverse.
 fn stretch_with_land_back(tab: BrowserTab) -> Int {
   (before, spare) = (stretch_shown(tab), allowances(tab).map(text => numbers_in(text)[0]))
-  press_keys(tab, "d ctrl+z")
+  dock_and_undock(tab)
   for i, text in allowances(tab) { expect numbers_in(text)[0] >= spare[i] }
   expect stretch_shown(tab) >= before
   stretch_shown(tab)
@@ -60,7 +61,7 @@ test "the album ends up with the longest dance of a random game" {
   var rng = random.new(each(0..6))
   moves = List.filled_by(30, _ => Move.all[rng.below(Move.all.size)])
   tab = open_tab("/?wedding=1")
-  tab.click("Music")
+  turn_music_off(tab)
   each(make_the_match(tab), make_a_poor_match(tab))
   var longest = 0
   for move in [Move.dock, :undo] + moves + [Move.dock] {
@@ -87,8 +88,7 @@ fn go_and_return(tab: BrowserTab, absence: Absence) {
   match absence {
     :reload => tab.reload()
     :another_wedding => {
-      tab.click("Album")
-      tab.click(css("strong", text: "2. Tobias & Noor"))
+      open_wedding_2_from_the_album(tab)
       tab.press("e")
       tab.back()
     }
@@ -104,8 +104,8 @@ test "whatever the last move was, a wedding that's left is found as it was, unle
   last = each(Move.all)
   var rng = random.new(Int(last))
   tab = open_tab("/?wedding=1")
-  tab.set_frame_rate(5)
-  tab.click("Music")
+  draw_fewer_frames(tab)
+  turn_music_off(tab)
   opening = arrangement(tab)
   make_the_match(tab)
   for move in List.filled_by(4, _ => Move.all[rng.below(Move.all.size)]) + [last] {
@@ -126,15 +126,15 @@ test "docking or undoing in the middle of a drag ends the drag" {
   point_at(tab, 6, 2)
   tab.pointer_up()
   expect visitor_stance(tab) == (4, 2, 0.0)
-  expect allowances(tab) == ["Can spare 0 of 1 tile", "Can spare 0 of 1 tile"]
+  expect allowances(tab) == all_spent
 }
 
 test "in a random game, an entry gives realms that can dock, with the figures that it shows" {
   set_time_limit(2m)
   var rng = random.new(each(0..4))
   tab = open_tab("/?wedding=1")
-  tab.set_frame_rate(5)
-  tab.click("Music")
+  draw_fewer_frames(tab)
+  turn_music_off(tab)
   fill_the_notebook(tab)
   for _ in 0..12 {
     for _ in 0..3 { make(tab, Move.all[rng.below(Move.all.size)]) }

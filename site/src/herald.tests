@@ -1,6 +1,7 @@
-import test_tabs { BrowserTab, css, open_blank_tab, open_tab, wait }
+import test_tabs { BrowserTab, css, open_blank_tab, open_tab }
 import ./player {
-  finding, fly_to_the_fit, herald, numbers_of, point_at, press_keys, tap_at, visitor_stance,
+  draw_fewer_frames, finding, fly_to_the_fit, herald, hold, numbers_of, point_at, press_keys,
+  tap_at, visitor_stance,
 }
 
 with test_tabs
@@ -22,7 +23,7 @@ test "a finding outlasts a pinch whose first finger slid the visitor" {
   tab.add_touch_screen()
   tab.resize(390, 800)
   tab.visit("/?wedding=12")
-  tab.set_frame_rate(5)
+  draw_fewer_frames(tab)
   start = visitor_stance(tab)
   tab.tap("Survey this fit")
   tab.finger_down(css(".stage"), 150.0, 300.0)
@@ -35,7 +36,7 @@ test "a finding outlasts a pinch whose first finger slid the visitor" {
 
 test "a refusal outlasts a pinch, and a finding is only hidden by a drag that's cancelled" {
   tab = open_tab("/?wedding=1")
-  tab.set_frame_rate(5)
+  draw_fewer_frames(tab)
   tap_at(tab, 1, 1)
   tab.finger_down(css(".stage"), 150.0, 300.0)
   finish_pinch(tab)
@@ -43,9 +44,7 @@ test "a refusal outlasts a pinch, and a finding is only hidden by a drag that's 
 
   press_keys(tab, "left left s")
   expect finding(tab).starts_with("This fit is worth 1 step.")
-  wait(2s)
-  point_at(tab, 6, 3)
-  tab.pointer_down()
+  hold(tab, 6, 3)
   point_at(tab, 8, 3)
   expect visitor_stance(tab) == (8, 3, 120.0) and finding(tab) == ""
   tab.press("escape")
@@ -119,7 +118,7 @@ fn make(tab: BrowserTab, no_move: NoMove) {
 
 // Returns all that's then said.
 fn survey_and_be_refused(tab: BrowserTab) -> Text {
-  tab.set_frame_rate(5)
+  draw_fewer_frames(tab)
   tab.press("s")
   tap_at(tab, 1, 1)
   expect herald(tab).starts_with("{refusal} The realms don't touch")
@@ -152,13 +151,11 @@ test "a drag that changes the fit is a move, and no later drag or undo brings th
 
 test "a cancelled drag takes back what was said of a cut that the keys made during it" {
   tab = open_tab("/?wedding=1")
-  tab.set_frame_rate(5)
+  draw_fewer_frames(tab)
   fly_to_the_fit(tab)
   tab.press("s")
   said = herald(tab)
-  wait(2s)
-  point_at(tab, 4, 2)
-  tab.pointer_down()
+  hold(tab, 4, 2)
   tab.press_in("Overlap, column 1, row 4", "enter")
   expect herald(tab).starts_with("Applemere gives up 1 tile. 1 tile overlaps.")
   tab.press("escape")

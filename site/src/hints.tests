@@ -1,6 +1,9 @@
 import json
 import test_tabs { BrowserTab, css, open_tab, wait }
-import ./player { ends_of, fly_to_the_fit, numbers_of, press_keys, visitor_stance }
+import ./player {
+  draw_fewer_frames, ends_of, fly_to_the_fit, numbers_of, open_wedding_2_from_the_album, press_keys,
+  visitor_stance,
+}
 import ./rules/matchmaker { best_docking }
 import ./rules/moves { Moves }
 import ./rules/wedding { Wedding }
@@ -51,7 +54,7 @@ test "the hearts meet, both upright, in a fit that has to be turned" {
 test "on a phone, the hearts are 16 pixels wide, however the visitor is turned or far it flies" {
   set_time_limit(120s)
   tab = open_tab("/?wedding=12")
-  tab.set_frame_rate(5)
+  draw_fewer_frames(tab)
   press_keys(tab, "h h")
   tab.resize(390, 800)
   for keys in ["", "e", "e", "e", "e", "e", "right right right right right right right right"] {
@@ -65,7 +68,6 @@ test "on a phone, the hearts are 16 pixels wide, however the visitor is turned o
 test "a hint doesn't spoil the next wedding" {
   tab = open_tab("/")
   tab.click("Ask for a hint")
-  tab.click("Album")
-  tab.click(css("strong", text: "2. Tobias & Noor"))
+  open_wedding_2_from_the_album(tab)
   expect tab.count(css(".trace")) == 0
 }

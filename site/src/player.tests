@@ -3,6 +3,21 @@ import test_tabs { BrowserTab, css, role, wait }
 import ./rules/hex { Hex }
 import ./scene/plane { Point, center_of, tile_under }
 
+pub const album_key = "wedding-islands.album"
+pub const first_draft_key = "wedding-islands.draft.1"
+
+// The first wedding's allowances, with nothing shaved and with a tile gone from each realm.
+pub const untouched: List<Text> = ["Can spare 1 of 1 tile", "Can spare 1 of 1 tile"]
+pub const all_spent: List<Text> = ["Can spare 0 of 1 tile", "Can spare 0 of 1 tile"]
+
+// A wait skips ahead, but still has to draw each frame. With fewer than the usual 60 a second, a
+// test that keeps waiting for the view to settle is much quicker.
+pub fn draw_fewer_frames(tab: BrowserTab, per_second: Int = 5) { tab.set_frame_rate(per_second) }
+
+// The simulated browser has no sound, so a test that lets a dance play its tune has to be run in
+// Chromium, which is much slower.
+pub fn turn_music_off(tab: BrowserTab) { tab.click("Music") }
+
 pub fn numbers_in(text: Str) -> List<F64> {
   var spaced = ""
   for byte in text.bytes {
@@ -35,10 +50,15 @@ pub fn press_keys(tab: BrowserTab, keys: Str) {
   for key in keys.words() { tab.press(key) }
 }
 
-pub fn tap_at(tab: BrowserTab, q: Int, r: Int) {
+// Lets the view settle, and then puts the mouse's button down on a place.
+pub fn hold(tab: BrowserTab, q: Int, r: Int) {
   wait(2s)
   point_at(tab, q, r)
   tab.pointer_down()
+}
+
+pub fn tap_at(tab: BrowserTab, q: Int, r: Int) {
+  hold(tab, q, r)
   tab.pointer_up()
 }
 
@@ -66,6 +86,20 @@ pub fn fill_the_notebook(tab: BrowserTab) {
 
 pub fn allowances(tab: BrowserTab) -> List<Text> { tab.texts(css(".family p")) }
 
+// The labels of the places that overlap or have been given up, reading from the top.
+pub fn spots(tab: BrowserTab) -> List<Text> {
+  List.filled_by(tab.count(css(".spot")), i => {
+    label = tab.attribute(css(".spot:nth-child({i + 1} of .spot)"), "aria-label")
+    label else panic("every spot has a label")
+  })
+}
+
+// The places that a family has given up, as column and row, reading from the top.
+pub fn given_up(tab: BrowserTab, name: Str) -> Text {
+  labels = spots(tab).filter(label => label.starts_with("Given up by {name}"))
+  labels.map(label => "({numbers_in(label).map(n => n.to_fixed(0)).join(", ")})").join(" ")
+}
+
 // The first and the last point of a path.
 pub fn ends_of(tab: BrowserTab, selector: Str) -> (Text, Text) {
   numbers = numbers_of(tab, selector, "d")
@@ -92,4 +126,19 @@ pub fn gauges(tab: BrowserTab) -> List<Text> { tab.texts(css(".gauges dd:not(.ba
 pub fn dock_and_skip(tab: BrowserTab) {
   tab.click("Dock and dance")
   tab.click("Skip to the end")
+}
+
+// The key for Undo undocks, even in the middle of the dance, and takes back no move in doing so.
+pub fn undock(tab: BrowserTab) { tab.press("ctrl+z") }
+
+// This puts the dance in the album, and leaves the realms in their fit, with their land back.
+pub fn dock_and_undock(tab: BrowserTab) {
+  tab.press("d")
+  undock(tab)
+}
+
+// Unlike a visit to its address, this doesn't load the page again.
+pub fn open_wedding_2_from_the_album(tab: BrowserTab) {
+  tab.click("Album")
+  tab.click(css("strong", text: "2. Tobias & Noor"))
 }

@@ -1,20 +1,16 @@
 import test_tabs { BoundingBox, BrowserTab, css, open_tab, wait }
-import ./player { allowances, fly_to_the_fit, gauges, point_at, press_keys, tap_at, visitor_stance }
+import ./player {
+  allowances, dock_and_undock, draw_fewer_frames, fly_to_the_fit, gauges, hold,
+  open_wedding_2_from_the_album, point_at, press_keys, tap_at, turn_music_off, untouched,
+  visitor_stance,
+}
 import ./scene/paths { tile_path }
 
 with test_tabs
 
-const untouched: List<Text> = ["Can spare 1 of 1 tile", "Can spare 1 of 1 tile"]
-
-fn hold(tab: BrowserTab, q: Int, r: Int) {
-  wait(2s)
-  point_at(tab, q, r)
-  tab.pointer_down()
-}
-
 test "turning the visitor while it's held shaves nothing" {
   tab = open_tab("/?wedding=1")
-  tab.set_frame_rate(5)
+  draw_fewer_frames(tab)
   press_keys(tab, "q q q up left left left left")
   hold(tab, 6, 2)
   each(tab.press("e"), tab.scroll_by(css(".realms"), 0, 100))
@@ -56,9 +52,11 @@ table Flight.back(self) -> Flight {
 test "a press is no tap if the visitor moves meanwhile, by any means, even if it comes back" {
   set_time_limit(2m)
   tab = open_tab("/?wedding=1")
-  tab.set_frame_rate(5)
-  tab.click("Music")
-  press_keys(tab, "left left d ctrl+z right")
+  draw_fewer_frames(tab)
+  turn_music_off(tab)
+  press_keys(tab, "left left")
+  dock_and_undock(tab)
+  tab.press("right")
   flight = each(Flight.all)
   start = visitor_stance(tab)
   for comes_back in [true, false] {
@@ -81,13 +79,18 @@ test "a press is no tap if the visitor moves meanwhile, by any means, even if it
 fn outlined(tab: BrowserTab) -> Hex? {
   if tab.count(css(".hovered")) == 0 { return none }
   path = tab.attribute(css(".hovered"), "d")
-  places = List.filled_by(21 * 21, i => Hex { q: i % 21 - 6, r: i / 21 - 6 })
-  places.first_where(place => path == tile_path(place, 0.95)) else panic("it's on no tile")
+  for r in -6..=14 {
+    for q in -6..=14 {
+      if path == tile_path(Hex { q, r }, 0.95) { return Hex { q, r } }
+    }
+  }
+
+  panic("it's on no tile")
 }
 
 test "the outline stays under a resting mouse as the view moves" {
   tab = open_tab("/?wedding=1")
-  tab.set_frame_rate(5)
+  draw_fewer_frames(tab)
   wait(2s)
   point_at(tab, 3, 0)
   expect outlined(tab) == Hex { q: 3, r: 0 }
@@ -107,10 +110,7 @@ fn rest_and_upset(tab: BrowserTab, upset: Upset) -> BoundingBox {
     :undo => fly_to_the_fit(tab)
     :undock => press_keys(tab, "left left")
     :scroll => tab.resize(500, 330)
-    :another_wedding => {
-      tab.click("Album")
-      tab.click(css("strong", text: "2. Tobias & Noor"))
-    }
+    :another_wedding => open_wedding_2_from_the_album(tab)
     else => {}
   }
 
@@ -121,7 +121,7 @@ fn rest_and_upset(tab: BrowserTab, upset: Upset) -> BoundingBox {
     :slide => fly_to_the_fit(tab)
     :zoom_out => press_keys(tab, "left ".repeat(16))
     :undo => press_keys(tab, "ctrl+z ".repeat(4))
-    :undock => press_keys(tab, "d ctrl+z")
+    :undock => dock_and_undock(tab)
     :resize => tab.resize(1100, 800)
     :scroll => tab.focus("Ask for a hint")
     :another_wedding => tab.back()
@@ -148,8 +148,8 @@ fn release_on(tab: BrowserTab, outlines: [Hex?]) {
 test "whatever moves under a resting mouse, an outline is under it, and a click shaves no other" {
   set_time_limit(2m)
   tab = open_tab("/?wedding=1")
-  tab.set_frame_rate(5)
-  tab.click("Music")
+  draw_fewer_frames(tab)
+  turn_music_off(tab)
   mouse = rest_and_upset(tab, each(Upset.all))
   for _ in 0..5 {
     wait(200ms)
@@ -163,7 +163,7 @@ test "whatever moves under a resting mouse, an outline is under it, and a click 
 
 test "a click shaves the outlined tile, though the mouse or the view slips before it's let go" {
   tab = open_tab("/?wedding=1")
-  tab.set_frame_rate(5)
+  draw_fewer_frames(tab)
   wait(2s)
 
   // (3, 0) and (2, 0) meet where x is 86.6.
@@ -180,7 +180,7 @@ test "a click shaves the outlined tile, though the mouse or the view slips befor
 
 test "there's no outline during a press that's no longer a tap" {
   tab = open_tab("/?wedding=1")
-  tab.set_frame_rate(5)
+  draw_fewer_frames(tab)
   hold(tab, 1, 0)
   expect outlined(tab) == Hex { q: 1, r: 0 }
   each(tab.press("e"), point_at(tab, 2, 0), tab.finger_down(css(".stage"), 150.0, 300.0))

@@ -1,21 +1,13 @@
 import test_tabs { BrowserTab, css, open_tab, role }
 import ./player {
-  allowances, choose_entry, dock_and_skip, gauges, herald, make_the_match, point_at, press_keys,
-  tap_at, visitor_stance, worths,
+  album_key, all_spent, allowances, choose_entry, dock_and_skip, dock_and_undock, gauges, herald,
+  make_the_match, point_at, press_keys, spots, tap_at, undock, untouched, visitor_stance, worths,
 }
 
 with test_tabs
 
 // What the page says of the land that came back.
 fn returns(tab: BrowserTab) -> List<Text> { tab.texts(css(".herald strong")) }
-
-// The places that overlap or have been given up, from the top.
-fn spots(tab: BrowserTab) -> List<Text?> {
-  List.filled_by(
-    tab.count(css(".spot")),
-    i => tab.attribute(css(".spot:nth-child({i + 1} of .spot)"), "aria-label"),
-  )
-}
 
 // At the first wedding, breaks a stretch of 10 steps with a cut that's for nothing.
 fn make_a_stray_cut(tab: BrowserTab) {
@@ -31,7 +23,7 @@ test "a stray cut comes back at docking, stays back, and is one step to undo" {
   dock_and_skip(tab)
   expect herald(tab)
     == "Applemere gets 1 tile back. Rosalind & Casimir are wed, with a dance of 10 steps."
-  expect allowances(tab) == ["Can spare 1 of 1 tile", "Can spare 1 of 1 tile"]
+  expect allowances(tab) == untouched
   expect gauges(tab)[0] == "10 steps" and tab.count(css(".dancer")) == 10
 
   tab.click("Undock and try again")
@@ -66,7 +58,8 @@ test "docking in the middle of a drag leaves the drag and the land's return as a
   point_at(tab, 5, 2)
   tab.press("d")
   tab.pointer_up()
-  press_keys(tab, "ctrl+z ctrl+z")
+  undock(tab)
+  tab.press("ctrl+z")
   expect visitor_stance(tab) == (5, 2, 0.0) and gauges(tab)[0] == "1 step"
   tab.press("ctrl+z")
   expect visitor_stance(tab) == (4, 2, 0.0) and gauges(tab)[0] == "17 steps"
@@ -125,7 +118,13 @@ test "what came back isn't said of the page's best, or of the next docking" {
   tab = open_tab("/")
   make_a_stray_cut(tab)
   dock_and_skip(tab)
-  each(tab.click("Show the page's best"), press_keys(tab, "ctrl+z d"))
+  if each(true, false) {
+    tab.click("Show the page's best")
+  } else {
+    undock(tab)
+    tab.press("d")
+  }
+
   expect returns(tab) == [] and tab.count(css(".dusk")) == 1
 }
 
@@ -133,12 +132,12 @@ test "a dance that the album already has keeps its stray cut, until it's docked 
   tab = open_tab("/")
   tab.store(
     :local,
-    "wedding-islands.album",
+    album_key,
     `{"keepsakes":[[1,{"steps":1,"best":17,"pose":{"turn":0,"at":{"q":1,"r":0}},"home_cuts":[{"q":1,"r":4}],"visitor_cuts":[{"q":3,"r":2}]}]]}`,
   )
   tab.visit("/?wedding=1")
   tab.click("Back to my best, of 1 step")
-  expect allowances(tab) == ["Can spare 0 of 1 tile", "Can spare 0 of 1 tile"]
-  press_keys(tab, "d ctrl+z")
+  expect allowances(tab) == all_spent
+  dock_and_undock(tab)
   expect tab.is_disabled("Back to my best, of 3 steps")
 }

@@ -1,5 +1,5 @@
 import test_tabs { css, open_tab }
-import ./player { numbers_of, point_at, press_keys, visitor_stance }
+import ./player { draw_fewer_frames, numbers_of, point_at, press_keys, visitor_stance }
 
 with test_tabs
 
@@ -63,7 +63,7 @@ test "a drag can begin at the top of the sky" {
 test "every corner, side and the middle of the sky takes a drag, on a desk or a phone" {
   set_time_limit(120s)
   tab = open_tab("/")
-  tab.set_frame_rate(5)
+  draw_fewer_frames(tab)
   (width, height) = each((1280, 800), (360, 700))
   tab.resize(width, height)
   sky = tab.bounding_box(css(".stage"))

@@ -1,7 +1,7 @@
 import test_tabs { css, open_tab }
 import ./player {
-  allowances, finding, fly_to_the_fit, gauges, herald, make_the_match, point_at, press_keys, tap_at,
-  visitor_stance,
+  allowances, dock_and_undock, finding, fly_to_the_fit, gauges, herald, make_the_match, point_at,
+  press_keys, tap_at, untouched, visitor_stance,
 }
 
 with test_tabs
@@ -15,7 +15,7 @@ test "a survey gives the worth and the losses, and moves and shaves nothing" {
   each(tab.press("s"), tab.click("Survey this fit"))
   expect finding(tab) == best_finding and herald(tab).contains("2 tiles overlap. Tap")
   expect tab.count(css(".overlap")) == 2 and visitor_stance(tab) == (4, 2, 0.0)
-  expect allowances(tab) == ["Can spare 1 of 1 tile", "Can spare 1 of 1 tile"]
+  expect allowances(tab) == untouched
 
   // The step that's undone is the last slide.
   tab.click("Undo")
@@ -61,7 +61,7 @@ test "a finding goes at the next move of any kind" {
     press_keys(tab, "left right"),
     tab.press("e"),
     tab.press("ctrl+z"),
-    press_keys(tab, "d ctrl+z"),
+    dock_and_undock(tab),
     tab.click("Restore land"),
     tab.press_in("Given up by Applemere, column 1, row 4", "enter"),
   )
@@ -88,6 +88,7 @@ test "a survey does nothing during a drag, or once docked" {
   each(tab.pointer_down(), tab.press("d"))
   tab.press("s")
   expect finding(tab) == ""
-  press_keys(tab, "ctrl+z s")
+  tab.press("ctrl+z")  // This cancels the drag, or undocks.
+  tab.press("s")
   expect finding(tab) == best_finding
 }

@@ -1,9 +1,7 @@
 import test_tabs { css, open_tab, wait }
-import ./player { allowances, ends_of, fly_to_the_fit, herald, press_keys, tap_at }
+import ./player { allowances, ends_of, fly_to_the_fit, herald, press_keys, tap_at, untouched }
 
 with test_tabs
-
-const untouched: List<Text> = ["Can spare 1 of 1 tile", "Can spare 1 of 1 tile"]
 
 test "overlaps are striped, and shaving them joins the seam up" {
   tab = open_tab("/")

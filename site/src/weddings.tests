@@ -1,6 +1,7 @@
 import test_tabs { css, open_tab }
 import ./player {
-  allowances, dock_and_skip, gauges, make_a_poor_match, make_the_match, visitor_stance,
+  album_key, all_spent, allowances, dock_and_skip, first_draft_key, gauges, make_a_poor_match,
+  make_the_match, visitor_stance,
 }
 
 with test_tabs
@@ -47,7 +48,7 @@ test "a fit that hasn't been docked is still there after a reload" {
   make_the_match(tab)
   tab.reload()
   expect gauges(tab) == ["17 steps", "17 steps"] and tab.is_enabled("Dock and dance")
-  expect allowances(tab) == ["Can spare 0 of 1 tile", "Can spare 0 of 1 tile"]
+  expect allowances(tab) == all_spent
 }
 
 test "a draft that's damaged, or has the visitor out of reach, gives way to the opening" {
@@ -58,7 +59,7 @@ test "a draft that's damaged, or has the visitor out of reach, gives way to the 
     `{"pose":{"at":{"q":40}},` + cuts,
     `{"pose":{"at":{"q":9223372036854775807}},` + cuts,
   )
-  tab.store(:local, "wedding-islands.draft.1", draft)
+  tab.store(:local, first_draft_key, draft)
   tab.reload()
   expect visitor_stance(tab) == (8, 3, 120.0)
 }
@@ -66,7 +67,7 @@ test "a draft that's damaged, or has the visitor out of reach, gives way to the 
 test "an edited draft can't take a landmark, or more land than a family allows" {
   tab = open_tab("/")
   draft = `{"pose":{},"home_cuts":[{"q":3,"r":2},{"q":1,"r":4},{"q":1,"r":0}],"visitor_cuts":[]}`
-  tab.store(:local, "wedding-islands.draft.1", draft)
+  tab.store(:local, first_draft_key, draft)
   tab.reload()
   expect tab.count(css(".scar")) == 1 and tab.is_visible("Given up by Applemere, column 1, row 4")
 }
@@ -104,7 +105,7 @@ test "looking at the page's best doesn't make it the player's" {
 
 test "the game goes on when the album is damaged or can't be saved" {
   tab = open_tab("/")
-  tab.store(:local, "wedding-islands.album", "\{broken")
+  tab.store(:local, album_key, "\{broken")
   tab.reload()
   tab.set_storage_full(true)
   make_the_match(tab)
