@@ -1,7 +1,6 @@
 import ./rules/hex { Hex, Pose, Turn }
-import ./rules/land { coastline }
 import ./rules/realm { Realm }
-import ./rules/samples { at, realm_of, two_bars }
+import ./rules/samples { Coasts, at, poses_within, realm_of, two_bars }
 import ./rules/survey { Survey }
 import ./rules/wedding { Wedding }
 
@@ -28,8 +27,7 @@ test "a fit is called hopeless just when it would be with all the land restored"
   chart = realm_of("T o o\n o o", each(1, 2)).chart
   home = Realm.with_cuts(chart, [each(chart.land)])
   visitor = Realm.with_cuts(chart, [each(chart.land)])
-  for i in 0..6 * 7 * 7 {
-    pose = Pose { turn: i % 6, at: at(i / 6 % 7 - 3, i / 6 / 7 - 3) }
+  for pose in poses_within(3) {
     restored = Courtship { home: Realm(chart), visitor: Realm(chart), pose }
     expect is_called_hopeless(restored) == (restored.overlaps().size > 2 * chart.allowance)
     expect is_called_hopeless(Courtship { home, visitor, pose }) == is_called_hopeless(restored)
@@ -39,8 +37,7 @@ test "a fit is called hopeless just when it would be with all the land restored"
 test "the advice is to tap or restore just where some sharing can dock, whatever's been shaved" {
   Wedding { home, visitor, .. } = Wedding(1)
   cuts: List<Hex> = each([], [at(1, 0)], [at(1, 4)])
-  for i in 0..6 * 21 * 21 {
-    pose = Pose { turn: i % 6, at: at(i / 6 % 21 - 10, i / 6 / 21 - 10) }
+  for pose in poses_within(10) {
     courtship = Courtship { home: Realm.with_cuts(home, cuts), visitor: Realm(visitor), pose }
     if courtship.overlaps().is_empty() or courtship.is_hopeless() { continue }
     said = advice(1, courtship, 0, 17)
@@ -101,9 +98,7 @@ fn compare_advice_with_model(courtship: Courtship) {
 test "after any two taps at any of the first wedding's fits, the advice agrees with a slow model" {
   set_time_limit(2m)
   Wedding { home, visitor, .. } = Wedding(1)
-  turn = each(0..6)
-  for i in 0..21 * 21 {
-    pose = Pose { turn, at: at(i % 21 - 10, i / 21 - 10) }
+  for pose in poses_within(10, turns: [each(0..6)]) {
     whole = Courtship { home: Realm(home), visitor: Realm(visitor), pose }
     if whole.overlaps().is_empty() or not has_worth(whole) { continue }
     compare_advice_with_model(whole)
@@ -129,22 +124,18 @@ test "at any wedding, the advice agrees with the model after each tap" (
   taps: [Tap; 8],
 ) {
   set_time_limit(2m)
-  Wedding { home, visitor, .. } = Wedding(number)
-  (ours, theirs) = (coastline(home.land), coastline(visitor.land))
+  coasts = Coasts.of(Wedding(number))
 
-  // Two tiles on the coasts are laid together, and the visitor goes round until the fit has a
-  // worth.
-  for i in 0..ours.size {
-    place = ours[(picks.0 + i) % ours.size].tile
-    pose = Pose { turn, at: place.minus(theirs[picks.1 % theirs.size].tile.turned(turn)) }
-    var courtship = Courtship { home: Realm(home), visitor: Realm(visitor), pose }
+  // The visitor goes round the green coast until the fit has a worth.
+  for i in 0..coasts.green.size {
+    var courtship = coasts.laid_together(picks.0 + i, picks.1, turn)
     if not has_worth(courtship) { continue }
     overlap = courtship.overlaps()
     for tap in taps {
       _ = courtship.trim_at(match tap {
         :in_the_overlap(pick) => overlap[pick % overlap.size]
-        :on_green(pick) => ours[pick % ours.size].tile
-        :on_purple(pick) => pose.place(theirs[pick % theirs.size].tile)
+        :on_green(pick) => coasts.green[pick % coasts.green.size]
+        :on_purple(pick) => courtship.pose.place(coasts.purple[pick % coasts.purple.size])
       })
 
       compare_advice_with_model(courtship)

@@ -1,14 +1,6 @@
 import json { Sample }
 import ./matchmaker { best_docking }
-import ./samples { at, two_bars }
-
-// Two bars, which dock for 7, 5, 3 or 1 steps as the visitor lies further to the east.
-fn bars(number: Number) -> Wedding {
-  courtship = two_bars(at(0, 0))
-  Wedding { number, home: courtship.home.chart, visitor: courtship.visitor.chart }
-}
-
-fn dance(east: Int) -> Docking { Docking.of(two_bars(at(east, 1))) }
+import ./samples { bars, dance }
 
 test "a docking is saved and comes back the same" {
   wedding = Wedding(each(1..=12))

@@ -1,4 +1,4 @@
-import ./samples { realm_of }
+import ./samples { poses_within, realm_of }
 
 fn best_steps(home: Realm, visitor: Realm) -> Int {
   best_docking(home.chart, visitor.chart).steps()
@@ -32,8 +32,7 @@ fn slow_best_steps(home: Realm, visitor: Realm) -> Int {
   var best = 0
   for shaved_home in every_trimming(home) {
     for shaved_visitor in every_trimming(visitor) {
-      for i in 0..6 * 13 * 13 {
-        pose = Pose { turn: i % 6, at: Hex { q: i / 6 % 13 - 6, r: i / 6 / 13 - 6 } }
+      for pose in poses_within(6) {
         courtship = Courtship { home: shaved_home, visitor: shaved_visitor, pose }
         docking = Docking.of(courtship) catch _ { continue }
         best = max(best, docking.steps())

@@ -1,15 +1,5 @@
 import json { Sample }
-import ./samples { at, two_bars }
-
-fn bars() -> Wedding {
-  courtship = two_bars(at(0, 0))
-  Wedding { number: 1, home: courtship.home.chart, visitor: courtship.visitor.chart }
-}
-
-type East = Int where -4 <= it <= 3
-
-// It docks for 1, 3, 5, 7, 7, 5, 3 or 1 steps, from the west to the east.
-fn dance(east: East) -> Docking { Docking.of(two_bars(at(east, 1))) }
+import ./samples { East, bars, dance }
 
 fn notebook_of(easts: [East]) -> Notebook {
   var notebook = Notebook()
@@ -47,7 +37,7 @@ test "a notebook agrees with a plain list" (first: [East; 6], steps: List<Step>)
         notebook.strike_out(dance(east).courtship.pose)
         model.retain(listed => listed != east)
       }
-      :reload => notebook = Notebook.from_saved(notebook.to_saved(), bars())
+      :reload => notebook = Notebook.from_saved(notebook.to_saved(), bars(1))
     }
 
     expect easts_of(notebook) == model
@@ -56,7 +46,7 @@ test "a notebook agrees with a plain list" (first: [East; 6], steps: List<Step>)
 
 fn line(east: Int) -> Text { `{"turn":0,"q":` + "{east}" + `,"r":1}` }
 
-fn read(lines: [Text]) -> List<Int> { easts_of(Notebook.from_saved(lines.join("\n"), bars())) }
+fn read(lines: [Text]) -> List<Int> { easts_of(Notebook.from_saved(lines.join("\n"), bars(1))) }
 
 expect notebook_of([1, 0]).to_saved() == `{"turn":0,"q":0,"r":1}` + "\n" + `{"turn":0,"q":1,"r":1}`
 

@@ -1,8 +1,7 @@
 import random
 import ./courtship { Family }
 import ./hex { Pose, touch }
-import ./land { coastline }
-import ./samples { at, realm_of, two_bars }
+import ./samples { Coasts, at, realm_of, two_bars }
 import ./seam { longest_stretch }
 import ./wedding { Wedding }
 
@@ -107,13 +106,11 @@ fn model(courtship: Courtship) -> List<(List<Hex>, List<Hex>)> {
 
 // Lays two coasts together, and shaves at random around where they meet.
 fn random_courtship(wedding: Wedding, edit rng: random.Rng) -> Courtship {
-  (ours, theirs) = (coastline(wedding.home.land), coastline(wedding.visitor.land))
-  (place, tile, turn) =
-    (ours[rng.below(ours.size)].tile, theirs[rng.below(theirs.size)].tile, rng.below(6))
-  pose = Pose { turn, at: place.minus(tile.turned(turn)) }
-  var courtship = Courtship { home: Realm(wedding.home), visitor: Realm(wedding.visitor), pose }
+  coasts = Coasts.of(wedding)
+  (green_pick, purple_pick) = (rng.below(coasts.green.size), rng.below(coasts.purple.size))
+  var courtship = coasts.laid_together(green_pick, purple_pick, rng.below(6))
   overlaps = courtship.overlaps()
-  near = overlaps + overlaps + place.neighbors()
+  near = overlaps + overlaps + coasts.green[green_pick].neighbors()
   for _ in 0..10 {
     family = Family.all[rng.below(2)]
     cut = courtship.pose_of(family).tile_at(near[rng.below(near.size)])

@@ -1,7 +1,6 @@
 import ./courtship { Family }
 import ./hex { Turn }
-import ./land { coastline }
-import ./samples { at, two_bars }
+import ./samples { Coasts, at, poses_within, two_bars }
 import ./wedding { Number, Wedding }
 
 fn survey_at(number: Number, pose: Pose) -> Survey {
@@ -106,10 +105,7 @@ fn compare_with_model(wedding: Wedding, pose: Pose) {
 test "at every fit of the first two weddings, the survey agrees with a slow model" {
   set_time_limit(2m)
   wedding = Wedding(each(1, 2))
-  turn = each(0..6)
-  for i in 0..29 * 29 {
-    compare_with_model(wedding, Pose { turn, at: at(i % 29 - 14, i / 29 - 14) })
-  }
+  for pose in poses_within(14, turns: [each(0..6)]) { compare_with_model(wedding, pose) }
 }
 
 test "the survey agrees with the model where any two tiles of any wedding are laid together" (
@@ -119,7 +115,5 @@ test "the survey agrees with the model where any two tiles of any wedding are la
 ) {
   set_time_limit(2m)
   wedding = Wedding(number)
-  (ours, theirs) = (coastline(wedding.home.land), coastline(wedding.visitor.land))
-  place = ours[picks.0 % ours.size].tile.minus(theirs[picks.1 % theirs.size].tile.turned(turn))
-  compare_with_model(wedding, Pose { turn, at: place })
+  compare_with_model(wedding, Coasts.of(wedding).laid_together(picks.0, picks.1, turn).pose)
 }
