@@ -1,11 +1,93 @@
-import test_tabs { BrowserTab, open_tab }
+// Drafts: when an arrangement is saved, found again and removed.
+import random
+import test_tabs { BrowserTab, css, open_tab }
 import ./player {
   album_key, all_spent, allowances, dock_and_undock, draw_fewer_frames, first_draft_key, gauges,
-  make_a_poor_match, make_the_match, press_keys, turn_music_off, undock, visitor_stance,
+  make_a_poor_match, make_the_match, open_wedding_2_from_the_album, press_keys, turn_music_off,
+  undock, visitor_stance,
 }
+import ./random_play { Move, make, random_move }
 import ./rules/album { Album }
 
 with test_tabs
+
+test "a fit that hasn't been docked is still there after a reload" {
+  tab = open_tab("/")
+  make_the_match(tab)
+  tab.reload()
+  expect gauges(tab) == ["17 steps", "17 steps"] and tab.is_enabled("Dock and dance")
+  expect allowances(tab) == all_spent
+}
+
+// All that shows of how the realms are arranged.
+fn arrangement(tab: BrowserTab) -> ((Int, Int, F64), List<Text?>, List<Text>) {
+  fields = ["home", "visitor"].map(family => tab.attribute(css(".{family} .grass"), "d"))
+  (visitor_stance(tab), fields, allowances(tab) + gauges(tab))
+}
+
+type Absence = reload | another_wedding | another_visit
+
+fn go_and_return(tab: BrowserTab, absence: Absence) {
+  match absence {
+    :reload => tab.reload()
+    :another_wedding => {
+      open_wedding_2_from_the_album(tab)
+      tab.press("e")
+      tab.back()
+    }
+    :another_visit => {
+      tab.visit("/?wedding=2")
+      tab.visit("/?wedding=1")
+    }
+  }
+}
+
+test "whatever the last move was, a wedding that's left is found as it was, unless it was docked" {
+  set_time_limit(2m)
+  last = each(Move.all)
+  var rng = random.new(Int(last))
+  tab = open_tab("/?wedding=1")
+  draw_fewer_frames(tab)
+  turn_music_off(tab)
+  opening = arrangement(tab)
+  make_the_match(tab)
+  for move in List.filled_by(4, _ => random_move(edit rng)) + [last] { make(tab, move) }
+
+  expected = if tab.is_visible("Dock and dance") { arrangement(tab) } else { opening }
+  go_and_return(tab, Absence.all[Int(last) % Absence.all.size])
+  expect arrangement(tab) == expected
+}
+
+test "a draft that's damaged, or has the visitor out of reach, gives way to the opening" {
+  tab = open_tab("/")
+  cuts = `"home_cuts":[],"visitor_cuts":[]}`
+  draft = each(
+    "\{broken",
+    `{"pose":{"at":{"q":40}},` + cuts,
+    `{"pose":{"at":{"q":9223372036854775807}},` + cuts,
+  )
+  tab.store(:local, first_draft_key, draft)
+  tab.reload()
+  expect visitor_stance(tab) == (8, 3, 120.0)
+}
+
+test "an edited draft can't take a landmark, or more land than a family allows" {
+  tab = open_tab("/")
+  draft = `{"pose":{},"home_cuts":[{"q":3,"r":2},{"q":1,"r":4},{"q":1,"r":0}],"visitor_cuts":[]}`
+  tab.store(:local, first_draft_key, draft)
+  tab.reload()
+  expect tab.count(css(".scar")) == 1 and tab.is_visible("Given up by Applemere, column 1, row 4")
+}
+
+test "a tab that's only looked at doesn't undo another tab's fit" {
+  idle = open_tab("/?wedding=1")
+  busy = open_tab("/?wedding=1")
+  make_the_match(busy)
+  idle.click("Ask for a hint")
+  idle.visit("/?wedding=2")
+  busy.reload()
+  expect gauges(busy) == ["17 steps", "17 steps"]
+}
 
 const save_failed = "Your changes couldn't be saved on this device."
 

@@ -123,6 +123,10 @@ pub fn make_a_poor_match(tab: BrowserTab) { press_keys(tab, "q q up left left le
 // The player's figure, and then the page's.
 pub fn gauges(tab: BrowserTab) -> List<Text> { tab.texts(css(".gauges dd:not(.bar)")) }
 
+pub fn stretch_shown(tab: BrowserTab) -> Int {
+  gauges(tab)[0].cut(' ').0.to_int() else panic("the gauge begins with a number")
+}
+
 pub fn dock_and_skip(tab: BrowserTab) {
   tab.click("Dock and dance")
   tab.click("Skip to the end")

@@ -1,5 +1,8 @@
 import test_tabs { css, open_tab }
-import ./player { draw_fewer_frames, numbers_of, point_at, press_keys, visitor_stance }
+import ./player {
+  all_spent, allowances, draw_fewer_frames, make_the_match, numbers_of, point_at, press_keys,
+  visitor_stance,
+}
 
 with test_tabs
 
@@ -116,4 +119,16 @@ test "a pinch zooms without steering, until the visitor next moves" {
   tab.press("right")
   expect visitor_stance(tab) == (9, 3, 120.0)
   expect numbers_of(tab, ".realms", "viewBox")[2] > wide * 0.9
+}
+
+test "docking or undoing in the middle of a drag ends the drag" {
+  tab = open_tab("/")
+  make_the_match(tab)
+  point_at(tab, 4, 2)
+  tab.pointer_down()
+  tab.press(each("d", "ctrl+z"))
+  point_at(tab, 6, 2)
+  tab.pointer_up()
+  expect visitor_stance(tab) == (4, 2, 0.0)
+  expect allowances(tab) == all_spent
 }

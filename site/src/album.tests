@@ -1,5 +1,11 @@
+// The album: what it keeps and shows, and what comes of one that's damaged or can't be saved.
+import random
 import test_tabs { BrowserTab, css, open_tab }
-import ./player { album_key, make_a_poor_match, make_the_match }
+import ./player {
+  album_key, allowances, dock_and_skip, dock_and_undock, gauges, make_a_poor_match, make_the_match,
+  numbers_in, stretch_shown, turn_music_off,
+}
+import ./random_play { Move, make, random_move }
 
 with test_tabs
 
@@ -84,4 +90,79 @@ test "a dance that the page's first version saved at the last wedding is still t
   expect tab.is_visible("Back to my best, of 34 steps")
   tab.click("Album")
   expect tab.texts(css(".result")) == List<Text>.filled(11, "Not yet wed") + ["34 of 34 steps"]
+}
+
+test "the longest dance outlasts a reload and a worse one, and can be set up again" {
+  tab = open_tab("/")
+  make_the_match(tab)
+  tab.click("Dock and dance")
+  tab.reload()
+  make_a_poor_match(tab)
+  dock_and_skip(tab)
+  tab.click("Undock and try again")
+  tab.click("Back to my best, of 17 steps")
+  expect gauges(tab) == ["17 steps", "17 steps"] and tab.is_enabled("Dock and dance")
+  tab.click("Undo")
+  expect gauges(tab) == ["3 steps", "17 steps"]
+}
+
+test "two tabs don't overwrite each other's longer dance" {
+  first = open_tab("/?wedding=1")
+  second = open_tab("/?wedding=1")
+  make_the_match(first)
+  make_a_poor_match(second)
+  first.click("Dock and dance")
+  second.click("Dock and dance")
+  second.reload()
+  expect second.is_visible("Back to my best, of 17 steps")
+}
+
+test "looking at the page's best doesn't make it the player's" {
+  tab = open_tab("/")
+  make_a_poor_match(tab)
+  dock_and_skip(tab)
+  tab.click("Show the page's best")
+  tab.press("d")
+  tab.reload()
+  expect tab.is_visible("Back to my best, of 3 steps")
+}
+
+test "the game goes on when the album is damaged or can't be saved" {
+  tab = open_tab("/")
+  tab.store(:local, album_key, "\{broken")
+  tab.reload()
+  tab.set_storage_full(true)
+  make_the_match(tab)
+  dock_and_skip(tab)
+  expect tab.is_visible("A perfect match")
+}
+
+// Docks and undocks. That may lengthen the stretch and refund land, but never the reverse.
+fn stretch_with_land_back(tab: BrowserTab) -> Int {
+  (before, spare) = (stretch_shown(tab), allowances(tab).map(text => numbers_in(text)[0]))
+  dock_and_undock(tab)
+  for i, text in allowances(tab) { expect numbers_in(text)[0] >= spare[i] }
+  expect stretch_shown(tab) >= before
+  stretch_shown(tab)
+}
+
+// Random clicks seldom bring the realms together, so these games begin with them in place.
+test "the album ends up with the longest dance of a random game" {
+  set_time_limit(2m)
+  var rng = random.new(each(0..6))
+  moves = List.filled_by(30, _ => random_move(edit rng))
+  tab = open_tab("/?wedding=1")
+  turn_music_off(tab)
+  each(make_the_match(tab), make_a_poor_match(tab))
+  var longest = 0
+  for move in [Move.dock, :undo] + moves + [Move.dock] {
+    if move == :dock and tab.is_visible("Dock and dance") and tab.is_enabled("Dock and dance") {
+      longest = max(longest, stretch_with_land_back(tab))
+    }
+
+    make(tab, move)
+  }
+
+  tab.click("Album")
+  expect tab.texts(css(".result"))[0] == "{longest} of 17 steps"
 }

@@ -1,8 +1,12 @@
+// The notebook: its entries, choosing them and striking them out, and how it's saved.
+import random
 import test_tabs { BrowserTab, css, open_tab }
 import ./player {
-  allowances, choose_entry, dock_and_skip, fill_the_notebook, finding, fly_to_the_fit, gauges,
-  given_up, open_wedding_2_from_the_album, press_keys, visitor_stance, worths,
+  allowances, choose_entry, dock_and_skip, draw_fewer_frames, fill_the_notebook, finding,
+  fly_to_the_fit, gauges, given_up, numbers_in, open_wedding_2_from_the_album, press_keys,
+  stretch_shown, turn_music_off, visitor_stance, worths,
 }
+import ./random_play { make, random_move }
 
 with test_tabs
 
@@ -164,4 +168,27 @@ test "a notebook that can't be saved still works, and says so" {
   expect not tab.is_visible("This browser couldn't save the notebook.")
   tab.reload()
   expect worths(tab) == [4.0, 1.0]
+}
+
+test "in a random game, an entry gives realms that can dock, with the figures that it shows" {
+  set_time_limit(2m)
+  var rng = random.new(each(0..4))
+  tab = open_tab("/?wedding=1")
+  draw_fewer_frames(tab)
+  turn_music_off(tab)
+  fill_the_notebook(tab)
+  for _ in 0..12 {
+    for _ in 0..3 { make(tab, random_move(edit rng)) }
+    if not tab.is_visible("Dock and dance") { make(tab, :undo) }
+    tab.press("s")
+    listed = worths(tab)
+    expect listed.size == 5 and every i in 1..5 { listed[i - 1] >= listed[i] }
+
+    i = rng.below(5)
+    lost = numbers_in(tab.texts(css(".losses"))[i])
+    choose_entry(tab, i + 1)
+    expect tab.is_enabled("Dock and dance") and F64(stretch_shown(tab)) == listed[i]
+    expect ["home", "visitor"].map(family => F64(tab.count(css(".scar.{family}")))) == lost
+    expect tab.count(css(".entry[aria-current]")) == 1 and worths(tab) == listed
+  }
 }
