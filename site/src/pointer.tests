@@ -1,12 +1,132 @@
+// Presses in the sky: drags, pinches, which presses are taps, and the mouse's outline.
 import test_tabs { BoundingBox, BrowserTab, css, open_tab, wait }
 import ./player {
-  allowances, dock_and_undock, draw_fewer_frames, fly_to_the_fit, gauges, hold,
-  open_wedding_2_from_the_album, point_at, press_keys, tap_at, turn_music_off, untouched,
-  visitor_stance,
+  all_spent, allowances, dock_and_undock, draw_fewer_frames, fly_to_the_fit, gauges, hold,
+  make_the_match, numbers_of, open_wedding_2_from_the_album, point_at, press_keys, tap_at,
+  turn_music_off, untouched, visitor_stance,
 }
 import ./scene/paths { tile_path }
 
 with test_tabs
+
+test "a drag follows the pointer, and is undone as one step" {
+  tab = open_tab("/")
+  expect tab.is_disabled("Undo")
+  point_at(tab, 8, 3)
+  tab.pointer_down()
+  point_at(tab, 7, 5)
+  tab.press("e")
+  point_at(tab, 5, 4)
+  tab.pointer_up()
+  expect visitor_stance(tab) == (5, 4, 180.0)
+
+  tab.click("Undo")
+  expect visitor_stance(tab) == (8, 3, 120.0) and tab.is_disabled("Undo")
+}
+
+test "a drag can begin at the top of the sky" {
+  tab = open_tab("/")
+  expect visitor_stance(tab) == (8, 3, 120.0)
+  tab.point_at(css(".stage"), 40.0, 30.0)
+  tab.pointer_down()
+  tab.point_at(css(".stage"), 200.0, 30.0)
+  tab.pointer_up()
+  expect visitor_stance(tab) == (11, 3, 120.0)
+}
+
+test "every corner, side and the middle of the sky takes a drag, on a desk or a phone" {
+  set_time_limit(120s)
+  tab = open_tab("/")
+  draw_fewer_frames(tab)
+  (width, height) = each((1280, 800), (360, 700))
+  tab.resize(width, height)
+  sky = tab.bounding_box(css(".stage"))
+  var dead = List<(F64, F64)>()
+  for x in [2.0, sky.width / 2.0, sky.width - 2.0] {
+    for y in [2.0, sky.height / 2.0, sky.height - 2.0] {
+      tab.point_at(css(".stage"), x, y)
+      tab.pointer_down()
+      tab.point_at(css(".stage"), sky.width / 4.0, sky.height / 4.0)
+      tab.pointer_up()
+      if tab.is_enabled("Undo") { tab.click("Undo") } else { dead.push((x, y)) }
+    }
+  }
+
+  expect dead == []
+}
+
+test "Escape drops a drag, and the pointer then moves nothing" {
+  tab = open_tab("/")
+  point_at(tab, 8, 3)
+  tab.pointer_down()
+  point_at(tab, 7, 5)
+  tab.press("escape")
+  point_at(tab, 5, 4)
+  tab.pointer_up()
+  expect visitor_stance(tab) == (8, 3, 120.0) and tab.is_disabled("Undo")
+}
+
+test "docking or undoing in the middle of a drag ends the drag" {
+  tab = open_tab("/")
+  make_the_match(tab)
+  point_at(tab, 4, 2)
+  tab.pointer_down()
+  tab.press(each("d", "ctrl+z"))
+  point_at(tab, 6, 2)
+  tab.pointer_up()
+  expect visitor_stance(tab) == (4, 2, 0.0)
+  expect allowances(tab) == all_spent
+}
+
+test "a touch that's interrupted puts the visitor back" {
+  tab = open_tab("/")
+  tab.finger_down(css(".realms"), 300.0, 90.0)
+  tab.finger_move(css(".realms"), 230.0, 90.0)
+  expect visitor_stance(tab) == (6, 3, 120.0)
+  tab.cancel_touch()
+  expect visitor_stance(tab) == (8, 3, 120.0) and tab.is_disabled("Undo")
+}
+
+test "a pinch zooms without steering, until the visitor next moves" {
+  tab = open_tab("/")
+  expect visitor_stance(tab) == (8, 3, 120.0)
+  wide = numbers_of(tab, ".realms", "viewBox")[2]
+  tab.finger_down(css(".realms"), 150.0, 90.0)
+  tab.finger_down(css(".realms"), 250.0, 90.0, finger: 2)
+  tab.finger_move(css(".realms"), 50.0, 90.0)
+  tab.finger_up()
+  tab.finger_up(finger: 2)
+  expect visitor_stance(tab) == (8, 3, 120.0)
+  expect numbers_of(tab, ".realms", "viewBox")[2] < wide * 0.75
+
+  tab.press("right")
+  expect visitor_stance(tab) == (9, 3, 120.0)
+  expect numbers_of(tab, ".realms", "viewBox")[2] > wide * 0.9
+}
+
+test "a finger that just misses a small overlap still shaves it" {
+  tab = open_tab("/")
+  fly_to_the_fit(tab)
+  tab.resize(320, 600)
+  wait(2s)
+
+  // The overlap's center is at (138.6, 60), and its eastern side at 155.9.
+  tab.finger_down(css(".realms"), 159.0, 60.0)
+  tab.finger_up()
+  expect tab.count(css(".overlap")) == 1
+}
+
+test "a finger on the very middle of a tile shaves it, even beside one that's been shaved" {
+  tab = open_tab("/?wedding=12")
+  tab.resize(360, 700)
+  tap_at(tab, -3, 4)
+  expect tab.count(css(".scar")) == 1
+
+  // This is the center of (-2, 3).
+  tab.finger_down(css(".realms"), -17.3, 90.0)
+  tab.finger_up()
+  expect tab.count(css(".scar")) == 2
+}
 
 test "turning the visitor while it's held shaves nothing" {
   tab = open_tab("/?wedding=1")

@@ -1,4 +1,5 @@
-import test_tabs { css, open_tab, wait }
+// Shaving and restoring land, and what's said when a cut is made or refused.
+import test_tabs { css, open_tab }
 import ./player { allowances, ends_of, fly_to_the_fit, herald, press_keys, tap_at, untouched }
 
 with test_tabs
@@ -75,30 +76,6 @@ test "all the land can be restored at once, and that can be undone" {
   tab.click("Restore land")
   expect allowances(tab) == untouched and tab.count(css(".overlap")) == 2
   tab.press("ctrl+z")
-  expect tab.count(css(".scar")) == 2
-}
-
-test "a finger that just misses a small overlap still shaves it" {
-  tab = open_tab("/")
-  fly_to_the_fit(tab)
-  tab.resize(320, 600)
-  wait(2s)
-
-  // The overlap's center is at (138.6, 60), and its eastern side at 155.9.
-  tab.finger_down(css(".realms"), 159.0, 60.0)
-  tab.finger_up()
-  expect tab.count(css(".overlap")) == 1
-}
-
-test "a finger on the very middle of a tile shaves it, even beside one that's been shaved" {
-  tab = open_tab("/?wedding=12")
-  tab.resize(360, 700)
-  tap_at(tab, -3, 4)
-  expect tab.count(css(".scar")) == 1
-
-  // This is the center of (-2, 3).
-  tab.finger_down(css(".realms"), -17.3, 90.0)
-  tab.finger_up()
   expect tab.count(css(".scar")) == 2
 }
 
