@@ -1,5 +1,6 @@
+// The advice that the page gives where tiles overlap.
 import test_tabs { open_tab }
-import ./player { gauges, herald, press_keys, tap_at }
+import ./player { fly_to_the_fit, gauges, herald, press_keys, tap_at }
 
 with test_tabs
 
@@ -40,4 +41,37 @@ test "the advice is to pass a loss along if the wrong family has given way" {
   expect herald(tab) == "Heatherhigh gives up 1 tile. 1 tile overlaps. {shave}"
   tap_at(tab, 2, 3)
   expect gauges(tab)[0] == "8 steps" and tab.is_enabled("Dock and dance")
+}
+
+test "a fit isn't called hopeless just because the allowance was spent elsewhere" {
+  tab = open_tab("/")
+  tap_at(tab, 1, 0)
+  fly_to_the_fit(tab)
+  expect herald(tab)
+    == "2 tiles overlap. To pay for that, first restore the land that was shaved elsewhere."
+  tap_at(tab, 1, 0)
+  expect herald(tab).starts_with("Applemere has its land back. 2 tiles overlap. Tap")
+}
+
+test "too deep an overlap is called hopeless" {
+  tab = open_tab("/")
+  fly_to_the_fit(tab)
+  tab.press("left")
+  expect herald(tab)
+    == "8 tiles overlap, which is more than the families can spare. Try another fit."
+}
+
+test "nobody is told to tap where a tower lies on an orchard" {
+  tab = open_tab("/")
+  press_keys(tab, "q left left left")
+  expect herald(tab) == "1 tile overlaps, but no sharing can dock. Look for another fit."
+}
+
+test "it's said just once that no sharing can dock, with a survey's finding or without" {
+  tab = open_tab("/")
+  press_keys(tab, "q left left left s")
+  expect herald(tab)
+    == "No sharing can dock, so this fit has no worth. 1 tile overlaps. Look for another fit."
+  press_keys(tab, "right left")
+  expect herald(tab) == "1 tile overlaps, but no sharing can dock. Look for another fit."
 }

@@ -1,3 +1,4 @@
+// Docking, the dance and its verdict.
 import test_tabs { css, open_tab, role, wait }
 import ./player {
   all_spent, allowances, dock_and_skip, fly_to_the_fit, gauges, herald, make_a_poor_match,

@@ -1,3 +1,4 @@
+// The hints, and their hearts.
 import json
 import test_tabs { BrowserTab, css, open_tab, wait }
 import ./player {

@@ -69,6 +69,10 @@ pub fn fly_to_the_fit(tab: BrowserTab) { press_keys(tab, "q q up left left left 
 // What the page says above the realms.
 pub fn herald(tab: BrowserTab) -> Text { tab.texts(role(:status)).join(" ") }
 
+// What a survey finds after `fly_to_the_fit`.
+pub const best_finding =
+  "This fit is worth 17 steps. Applemere would lose 1 tile, and Heatherhigh 1 tile."
+
 // What the last survey found. It's empty once that has gone.
 pub fn finding(tab: BrowserTab) -> Text { tab.texts(css(".finding")).join(" ") }
 

@@ -1,3 +1,4 @@
+// The land that comes back at docking.
 import test_tabs { BrowserTab, css, open_tab, role }
 import ./player {
   album_key, all_spent, allowances, choose_entry, dock_and_skip, dock_and_undock, gauges, herald,

@@ -1,13 +1,11 @@
+// What a survey says, and when one can be made.
 import test_tabs { css, open_tab }
 import ./player {
-  allowances, dock_and_undock, finding, fly_to_the_fit, gauges, herald, make_the_match, point_at,
-  press_keys, tap_at, untouched, visitor_stance,
+  allowances, best_finding, finding, fly_to_the_fit, gauges, herald, make_the_match, point_at,
+  press_keys, untouched, visitor_stance,
 }
 
 with test_tabs
-
-const best_finding =
-  "This fit is worth 17 steps. Applemere would lose 1 tile, and Heatherhigh 1 tile."
 
 test "a survey gives the worth and the losses, and moves and shaves nothing" {
   tab = open_tab("/")
@@ -33,15 +31,6 @@ test "a survey says when the realms don't touch, or no sharing can dock" {
   expect finding(tab) == "No sharing can dock, so this fit has no worth."
 }
 
-test "it's said just once that no sharing can dock, with a survey's finding or without" {
-  tab = open_tab("/")
-  press_keys(tab, "q left left left s")
-  expect herald(tab)
-    == "No sharing can dock, so this fit has no worth. 1 tile overlaps. Look for another fit."
-  press_keys(tab, "right left")
-  expect herald(tab) == "1 tile overlaps, but no sharing can dock. Look for another fit."
-}
-
 test "a survey starts from whole realms, whatever has been shaved" {
   tab = open_tab("/")
   press_keys(tab, "down down down left left left")
@@ -50,35 +39,6 @@ test "a survey starts from whole realms, whatever has been shaved" {
   expect finding(tab)
     == "This fit is worth 5 steps. Applemere would lose 0 tiles, and Heatherhigh 1 tile."
   expect gauges(tab)[0] == "4 steps" and tab.is_visible("Given up by Applemere, column 1, row 5")
-}
-
-test "a finding goes at the next move of any kind" {
-  tab = open_tab("/")
-  make_the_match(tab)
-  tab.press("s")
-  expect finding(tab) == best_finding
-  each(
-    press_keys(tab, "left right"),
-    tab.press("e"),
-    tab.press("ctrl+z"),
-    dock_and_undock(tab),
-    tab.click("Restore land"),
-    tab.press_in("Given up by Applemere, column 1, row 4", "enter"),
-  )
-  expect finding(tab) == ""
-}
-
-test "a finding outlasts a hint, a refused tap and a drag that went nowhere" {
-  tab = open_tab("/")
-  fly_to_the_fit(tab)
-  tab.press("s")
-  tap_at(tab, 1, 1)
-  expect herald(tab).starts_with("Applemere will never give up its tower. {best_finding}")
-  tab.pointer_down()
-  tab.press("escape")
-  tab.pointer_up()
-  tab.press("h")
-  expect finding(tab) == best_finding
 }
 
 test "a survey does nothing during a drag, or once docked" {

@@ -1,6 +1,6 @@
 // Shaving and restoring land, and what's said when a cut is made or refused.
 import test_tabs { css, open_tab }
-import ./player { allowances, ends_of, fly_to_the_fit, herald, press_keys, tap_at, untouched }
+import ./player { allowances, ends_of, fly_to_the_fit, herald, tap_at, untouched }
 
 with test_tabs
 
@@ -53,20 +53,6 @@ test "the keyboard passes an overlap between the families, and keeps its focus" 
   expect herald(tab).starts_with("Heatherhigh has its land back.")
 }
 
-test "too deep an overlap is called hopeless" {
-  tab = open_tab("/")
-  fly_to_the_fit(tab)
-  tab.press("left")
-  expect herald(tab)
-    == "8 tiles overlap, which is more than the families can spare. Try another fit."
-}
-
-test "nobody is told to tap where a tower lies on an orchard" {
-  tab = open_tab("/")
-  press_keys(tab, "q left left left")
-  expect herald(tab) == "1 tile overlaps, but no sharing can dock. Look for another fit."
-}
-
 test "all the land can be restored at once, and that can be undone" {
   tab = open_tab("/")
   expect tab.is_disabled("Restore land")
@@ -77,14 +63,4 @@ test "all the land can be restored at once, and that can be undone" {
   expect allowances(tab) == untouched and tab.count(css(".overlap")) == 2
   tab.press("ctrl+z")
   expect tab.count(css(".scar")) == 2
-}
-
-test "a fit isn't called hopeless just because the allowance was spent elsewhere" {
-  tab = open_tab("/")
-  tap_at(tab, 1, 0)
-  fly_to_the_fit(tab)
-  expect herald(tab)
-    == "2 tiles overlap. To pay for that, first restore the land that was shaved elsewhere."
-  tap_at(tab, 1, 0)
-  expect herald(tab).starts_with("Applemere has its land back. 2 tiles overlap. Tap")
 }

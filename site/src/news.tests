@@ -1,12 +1,42 @@
+// How long a finding, and what's said of a tap, stay on the page.
 import test_tabs { BrowserTab, css, open_blank_tab, open_tab }
 import ./player {
-  draw_fewer_frames, finding, fly_to_the_fit, herald, hold, numbers_of, point_at, press_keys,
-  tap_at, visitor_stance,
+  best_finding, dock_and_undock, draw_fewer_frames, finding, fly_to_the_fit, herald, hold,
+  make_the_match, numbers_of, point_at, press_keys, tap_at, visitor_stance,
 }
 
 with test_tabs
 
 const refusal = "Applemere will never give up its tower."
+
+test "a finding goes at the next move of any kind" {
+  tab = open_tab("/")
+  make_the_match(tab)
+  tab.press("s")
+  expect finding(tab) == best_finding
+  each(
+    press_keys(tab, "left right"),
+    tab.press("e"),
+    tab.press("ctrl+z"),
+    dock_and_undock(tab),
+    tab.click("Restore land"),
+    tab.press_in("Given up by Applemere, column 1, row 4", "enter"),
+  )
+  expect finding(tab) == ""
+}
+
+test "a finding outlasts a hint, a refused tap and a drag that went nowhere" {
+  tab = open_tab("/")
+  fly_to_the_fit(tab)
+  tab.press("s")
+  tap_at(tab, 1, 1)
+  expect herald(tab).starts_with("Applemere will never give up its tower. {best_finding}")
+  tab.pointer_down()
+  tab.press("escape")
+  tab.pointer_up()
+  tab.press("h")
+  expect finding(tab) == best_finding
+}
 
 // With one finger down already, puts down a second, spreads them and lifts both.
 fn finish_pinch(tab: BrowserTab) {
