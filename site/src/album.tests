@@ -1,9 +1,9 @@
 // The album: what it keeps and shows, and what comes of one that's damaged or can't be saved.
 import random
-import test_tabs { BrowserTab, css, open_tab }
+import test_tabs { BrowserTab, css, open_blank_tab, open_tab }
 import ./player {
   album_key, allowances, dock_and_skip, dock_and_undock, gauges, make_a_poor_match, make_the_match,
-  numbers_in, stretch_shown, turn_music_off,
+  numbers_in, press_keys, stretch_shown, turn_music_off,
 }
 import ./random_play { Move, make, random_move }
 
@@ -78,6 +78,19 @@ test "one saved dance that can't be read doesn't take the others with it" {
   tab.click("Dock and dance")
   tab.click("Album")
   expect tab.texts(css(".result"))[..2] == ["17 of 17 steps", "Not yet wed"]
+}
+
+test "the next save keeps the text of an album that couldn't all be read" {
+  (damaged, suffix) =
+    each(("\{broken", ".unread"), (`{"keepsakes":[[2,{"steps":-3}]]}`, ".replaced"))
+  tab = open_blank_tab()
+  tab.store(:local, album_key, damaged)
+  tab.visit("/?wedding=1")
+  press_keys(tab, "left left d")
+  expect tab.stored(:local, "{album_key}{suffix}") == damaged
+  tab.reload()
+  tab.click("Album")
+  expect tab.texts(css(".result"))[..2] == ["1 of 17 steps", "Not yet wed"]
 }
 
 test "a dance that the page's first version saved at the last wedding is still there" {

@@ -1,8 +1,9 @@
 // Docking, the dance and its verdict.
-import test_tabs { css, open_tab, role, wait }
+import test_tabs { css, open_blank_tab, open_tab, role, wait }
 import ./player {
-  all_spent, allowances, dock_and_skip, fly_to_the_fit, gauges, herald, make_a_poor_match,
-  make_the_match, press_keys, undock, untouched, visitor_stance,
+  all_spent, allowances, choose_entry, dock_and_skip, finding, fly_to_the_fit, gauges, herald,
+  make_a_poor_match, make_the_match, press_keys, tap_at, turn_music_off, undock, untouched,
+  visitor_stance,
 }
 
 with test_tabs
@@ -44,6 +45,32 @@ test "only the longest stretch is danced on" {
   expect tab.texts(css(".verdict p"))
     == ["Your dance is 14 steps short of the page's best. A second ring takes 14."]
   expect tab.is_visible(role(:img, "1 of 3 rings")) and tab.count(css(".firework")) == 0
+}
+
+test "four fifths of the page's best earns two rings, and no fireworks" {
+  tab = open_tab("/?wedding=2")
+  turn_music_off(tab)
+  press_keys(tab, "up ".repeat(5) + "left ".repeat(7) + "s")
+  expect finding(tab)
+    == "This fit is worth 19 steps. Fernhollow would lose 1 tile, and Thistledown 2 tiles."
+  choose_entry(tab, 1)
+  dock_and_skip(tab)
+  expect tab.texts(css(".verdict h3")) == ["A splendid reel"]
+    and tab.is_visible(role(:img, "2 of 3 rings"))
+  expect tab.texts(css(".verdict p")) == ["Your dance is 4 steps short of the page's best."]
+  expect tab.count(css(".firework")) == 0
+}
+
+test "on a device that asks for reduced motion, the dance is over at once" {
+  tab = open_blank_tab()
+  tab.set_reduced_motion(true)
+  tab.visit("/?wedding=1")
+  fly_to_the_fit(tab)
+  tap_at(tab, 3, 2)
+  tap_at(tab, 1, 4)
+  tab.click("Dock and dance")
+  expect gauges(tab)[0] == "17 steps" and tab.is_visible("A perfect match")
+  expect not tab.is_visible("Skip to the end")
 }
 
 test "docked realms can't be moved" {

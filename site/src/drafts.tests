@@ -1,6 +1,6 @@
 // Drafts: when an arrangement is saved, found again and removed.
 import random
-import test_tabs { BrowserTab, css, open_tab }
+import test_tabs { BrowserTab, css, open_blank_tab, open_tab }
 import ./player {
   album_key, all_spent, allowances, dock_and_undock, draw_fewer_frames, first_draft_key, gauges,
   make_a_poor_match, make_the_match, open_wedding_2_from_the_album, press_keys, turn_music_off,
@@ -17,6 +17,23 @@ test "a fit that hasn't been docked is still there after a reload" {
   tab.reload()
   expect gauges(tab) == ["17 steps", "17 steps"] and tab.is_enabled("Dock and dance")
   expect allowances(tab) == all_spent
+}
+
+test "there's no draft while the realms are at their opening" {
+  tab = open_tab("/?wedding=1")
+  tab.press("left")
+  expect tab.stored(:local, first_draft_key) is not none
+  tab.press("right")
+  expect tab.stored(:local, first_draft_key) is none
+  press_keys(tab, "e ctrl+z")
+  expect tab.stored(:local, first_draft_key) is none
+}
+
+test "in a tall window the visitor waits to the south, and that's no draft either" {
+  tab = open_blank_tab()
+  tab.resize(390, 800)
+  tab.visit("/?wedding=1")
+  expect visitor_stance(tab) == (-5, 13, 120.0) and tab.stored(:local, first_draft_key) is none
 }
 
 // All that shows of how the realms are arranged.

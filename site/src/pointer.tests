@@ -1,7 +1,7 @@
 // Presses in the sky: drags, pinches, which presses are taps, and the mouse's outline.
 import test_tabs { BoundingBox, BrowserTab, css, open_tab, wait }
 import ./player {
-  all_spent, allowances, dock_and_undock, draw_fewer_frames, fly_to_the_fit, gauges, hold,
+  all_spent, allowances, dock_and_undock, draw_fewer_frames, fly_to_the_fit, gauges, given_up, hold,
   make_the_match, numbers_of, open_wedding_2_from_the_album, point_at, press_keys, tap_at,
   turn_music_off, untouched, visitor_stance,
 }
@@ -128,6 +128,54 @@ test "a finger on the very middle of a tile shaves it, even beside one that's be
   expect tab.count(css(".scar")) == 2
 }
 
+fn middle_of(box: BoundingBox) -> Point {
+  Point { x: box.x + box.width / 2.0, y: box.y + box.height / 2.0 }
+}
+
+// A test can only right-click the middle of an element, so two fingers first pan the tile there.
+fn right_click_at(tab: BrowserTab, q: Int, r: Int) {
+  point_at(tab, q, r)
+  tile = middle_of(tab.bounding_box(css(".hovered")))
+  middle = middle_of(tab.bounding_box(css(".realms")))
+  beyond = tile.toward(middle, 2.0)
+  tab.finger_down(css("html"), tile.x, tile.y)
+  tab.finger_down(css("html"), middle.x, middle.y, finger: 2)
+  tab.finger_move(css("html"), beyond.x, beyond.y, finger: 2)
+  tab.finger_move(css("html"), middle.x, middle.y)
+  tab.finger_up()
+  tab.finger_up(finger: 2)
+  tab.hover(css(".realms"))
+  expect outlined(tab) == Hex { q, r }
+  tab.right_click(css(".realms"))
+}
+
+type NoTap = right_click | escaped_press | two_fingers
+
+test "a right click, a press that Escape ends, and two fingers at once are no taps" {
+  tab = open_tab("/?wedding=1")
+  draw_fewer_frames(tab)
+  wait(2s)
+  match each(NoTap.all) {
+    :right_click => right_click_at(tab, 1, 0)
+    :escaped_press => {
+      hold(tab, 1, 0)
+      tab.press("escape")
+      tab.pointer_up()
+    }
+    :two_fingers => {
+      // These are the centers of (1, 0) and (2, 0).
+      tab.finger_down(css(".realms"), 34.6, 0.0)
+      tab.finger_down(css(".realms"), 69.3, 0.0, finger: 2)
+      tab.finger_up()
+      tab.finger_up(finger: 2)
+    }
+  }
+
+  expect allowances(tab) == untouched and tab.is_disabled("Undo")
+  tap_at(tab, 1, 0)
+  expect given_up(tab, "Applemere") == "(1, 0)"
+}
+
 test "turning the visitor while it's held shaves nothing" {
   tab = open_tab("/?wedding=1")
   draw_fewer_frames(tab)
@@ -236,7 +284,7 @@ fn rest_and_upset(tab: BrowserTab, upset: Upset) -> BoundingBox {
 
   wait(2s)
   point_at(tab, if upset == :another_wedding { 0 } else { 3 }, 0)
-  mouse = tab.bounding_box(css(".hovered"))
+  mouse = middle_of(tab.bounding_box(css(".hovered")))
   match upset {
     :slide => fly_to_the_fit(tab)
     :zoom_out => press_keys(tab, "left ".repeat(16))
@@ -247,12 +295,7 @@ fn rest_and_upset(tab: BrowserTab, upset: Upset) -> BoundingBox {
     :another_wedding => tab.back()
   }
 
-  BoundingBox {
-    x: mouse.x + mouse.width / 2.0,
-    y: mouse.y + mouse.height / 2.0,
-    width: 1.0,
-    height: 1.0,
-  }
+  BoundingBox { x: mouse.x, y: mouse.y, width: 1.0, height: 1.0 }
 }
 
 // Lets go, and expects that nothing was shaved but what these outlines were on.

@@ -103,6 +103,18 @@ test "land that fell comes back with its cut" {
   expect returns(tab) == ["Thistledown gets 2 tiles back."] and gauges(tab)[0] == "23 steps"
 }
 
+test "a place that both families have lost goes back to the one that makes the longer dance" {
+  tab = open_tab("/?wedding=1")
+  tap_at(tab, 1, 5)
+  tap_at(tab, 6, 2)
+  press_keys(tab, "down down down left left left")
+  expect tab.count(css(".scar.home")) == 1 and tab.count(css(".scar.visitor")) == 1
+  expect spots(tab) == ["Given up by Applemere, column 1, row 5"] and gauges(tab)[0] == "2 steps"
+  dock_and_skip(tab)
+  expect returns(tab) == ["Applemere gets 1 tile back."] and gauges(tab)[0] == "5 steps"
+  expect allowances(tab) == ["Can spare 1 of 1 tile", "Can spare 0 of 1 tile"]
+}
+
 test "if nothing comes back, nothing is said, and there's no step to undo" {
   tab = open_tab("/")
   press_keys(tab, "down down down left left left")
