@@ -11,9 +11,11 @@ import ./panel { Panel }
 import ./rules/wedding { couple }
 import ./stage { Stage }
 
-// A draft only goes if the saved album has a dance in its place, or there's nothing to keep.
+// A draft only goes if the saved album has a dance in its place, or there's nothing to keep, since
+// it may be the only copy of the player's work. This isn't beside `keep_draft` in drafts.stet,
+// because a claim has to be in the page's first file to cover every handler and task.
 claim before drafts.discard(wedding) {
-  keepsakes.has_saved(wedding, _) returned true or game.is_at_opening() returned true
+  keepsakes.has_saved(wedding, _) returned true or drafts.is_at_opening() returned true
 }
 
 view Page() {

@@ -9,18 +9,16 @@ import ./rules/courtship { Courtship, Outcome }
 import ./rules/docking { Docking }
 import ./rules/edge { longest_line }
 import ./rules/hex { Hex }
-import ./rules/land { middle }
 import ./rules/matchmaker { best_docking }
 import ./rules/reclaim { with_land_back }
 import ./rules/survey { Survey }
 import ./rules/wedding { Number, Wedding }
 
-// How many tiles from the home realm's middle the visitor's may be, so that it can't get lost.
-const tether = 24
-
-// `arranged` is the docking as it was before any land came back. While the page's best is on show,
-// the player's own docking waits behind it.
-pub type Phase = arranging | docked(Docking, arranged: Docking) | shown_best(Docking)
+// `own` is the player's docking, and `arranged` is how that was before any land came back.
+pub type Phase =
+  | arranging
+  | docked(own: Docking, arranged: Docking)
+  | comparing(own: Docking)  // The page's best is on show, and the player's waits behind it.
 
 pub data Finding { survey: Survey, was_crowded_out: Bool = false }
 
@@ -35,7 +33,7 @@ data Drag {
 
 pub var wedding = Wedding(address.asked_for else keepsakes.album.next_to_play())
 pub var phase = Phase.arranging
-pub var courtship = as_left(@wedding)
+pub var courtship = drafts.as_left(@wedding)
 var history = undo.History<Courtship>.new()
 var drag: Drag? = none
 pub var news = News {}
@@ -52,8 +50,8 @@ pub live record = keepsakes.album.dance_at(@wedding)
 // The docking that the guests are dancing on.
 pub live dance: Docking? = match @phase {
   :arranging => none
-  :docked(docking, _) => docking
-  :shown_best(_) => @best
+  :docked(own, _) => own
+  :comparing(_) => @best
 }
 
 // The realms as they're drawn.
@@ -86,36 +84,11 @@ tested claim if @news.finding is some(finding) {
 
 tested claim @can_dock == ((Docking.of(@courtship).steps() > 0) catch _ { false })
 
-tested claim if @phase is :docked(docking, _) | :shown_best(docking) {
-  docking.courtship == @courtship and docking.steps() == @stretch.size and not @is_dragging
+tested claim if @phase is :docked(own, _) | :comparing(own) {
+  own.courtship == @courtship and own.steps() == @stretch.size and not @is_dragging
 }
 
-tested claim if @phase is :docked(docking, arranged) { docking == with_land_back(arranged) }
-
-// The visitor waits to the east, or to the south on a tall screen.
-fn opening(wedding: Wedding) -> Courtship {
-  (width, height) = Window.size()
-  wedding.opening(if height > width { Hex { q: -1, r: 2 } } else { Hex { q: 1 } })
-}
-
-fn as_left(wedding: Wedding) -> Courtship {
-  if drafts.at(wedding) is some(draft) and is_tethered(draft) { draft } else { opening(wedding) }
-}
-
-fn is_at_opening() -> Bool { @courtship == opening(@wedding) }
-
-// An arrangement is kept until it's docked, and the album has saved a dance that's as long.
-task keep_draft {
-  restart on @courtship, @is_arranging
-
-  if @phase is :docked(docking, _) | :shown_best(docking) {
-    if keepsakes.has_saved(@wedding, docking) { drafts.discard(@wedding) }
-  } else if is_at_opening() {
-    drafts.discard(@wedding)
-  } else {
-    drafts.save(@wedding, @courtship)
-  }
-}
+tested claim if @phase is :docked(own, arranged) { own == with_land_back(arranged) }
 
 pub fn open(number: Number) {
   if number == @wedding.number { return }
@@ -123,7 +96,7 @@ pub fn open(number: Number) {
   @phase = :arranging
   @drag = none
   @history.clear()
-  replace_with(as_left(@wedding))
+  replace_with(drafts.as_left(@wedding))
   read_notebook()
 }
 
@@ -146,14 +119,10 @@ fn replace_with(take next: Courtship) {
   @courtship = next
 }
 
-fn is_tethered(courtship: Courtship) -> Bool {
-  courtship.pivot().distance_to(middle(courtship.home.chart.land)) <= tether
-}
-
 pub fn slide(step: Hex) {
   var next = @courtship
   next.slide_by(step)
-  if is_tethered(next) { arrange(next) }
+  if next.is_tethered() { arrange(next) }
 }
 
 pub fn turn(sixths: Int) {
@@ -243,5 +212,5 @@ pub fn dock() {
 pub fn undock() { @phase = :arranging }
 
 pub fn show_best() {
-  if @phase is :docked(docking, _) { @phase = :shown_best(docking) }
+  if @phase is :docked(own, _) { @phase = :comparing(own) }
 }

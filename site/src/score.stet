@@ -12,7 +12,7 @@ pub view Score() {
   live yours = match game.phase {
     :arranging => game.stretch.size
     :docked(_, _) => procession.steps_taken
-    :shown_best(docking) => docking.steps()
+    :comparing(own) => own.steps()
   }
 
   live scale = max(@yours, game.best.steps())

@@ -88,7 +88,7 @@ view Herald() {
     )
     :docked(docking, _) =>
       words.announcement(game.wedding.number, docking.steps(), procession.is_over)
-    :shown_best(_) =>
+    :comparing(_) =>
       "This is the best docking that the page found, with {words.steps(game.best.steps())}."
   }
 

@@ -9,6 +9,9 @@ import ./seam { are_apart, contacts, is_contact }
 // The home realm stays where it is, and the visitor flies round it.
 pub type Family = home | visitor
 
+// How many tiles from the home realm's middle the visitor's may be, so that it can't get lost.
+const tether = 24
+
 pub data Courtship { home: Realm, visitor: Realm, pose: Pose }
 
 pub spec fn Courtship.is_between(self, home: Chart, visitor: Chart) -> Bool {
@@ -79,6 +82,10 @@ pub fn Courtship.gap(self) -> Int {
 
 // The place that the visitor turns about. Shaving doesn't move it.
 pub fn Courtship.pivot(self) -> Hex { @pose.place(middle(@visitor.chart.land)) }
+
+pub fn Courtship.is_tethered(self) -> Bool {
+  @pivot().distance_to(middle(@home.chart.land)) <= tether
+}
 
 pub fn Courtship.slide_by(edit self, step: Hex) {
   claim @home == old @home and @visitor == old @visitor and @pose.turn == old @pose.turn
