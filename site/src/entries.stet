@@ -17,7 +17,7 @@ view Entries(on.choose) {
         <Entry entry={entry} position={i + 1} on.choose={on.choose()}/>
       }
     </ol>
-    if game.is_notebook_unsaved {
+    if game.notebook.is_unsaved {
       <p class="danger" role="alert">"This browser couldn't save the notebook."</p>
     }
   </section>
@@ -49,7 +49,7 @@ view Entry(entry: Docking, position: Int, on.choose) {
     <button
       class="icon ghost"
       aria-label="Strike out entry {position}, of {words.steps(entry.steps())}"
-      on.click={game.strike_out(entry)}
+      on.click={game.notebook.strike_out(entry)}
     >
       <Icon name={icons.trash}/>
     </button>

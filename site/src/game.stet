@@ -1,5 +1,4 @@
 // The wedding that's open, and how the player has arranged it.
-import storage
 import extra/undo
 import ./address
 import ./drafts
@@ -38,9 +37,7 @@ var history = undo.History<Courtship>.new()
 var drag: Drag? = none
 pub var news = News {}
 
-pub var notebook = notebooks.at(@wedding)
-pub var is_notebook_unsaved = false
-live other_tabs = storage.watch(notebooks.key_prefix, on.outside_change: read_notebook())
+pub live notebook = notebooks.kept_for(@wedding)
 
 pub live best = best_docking(@wedding.home, @wedding.visitor)
 
@@ -97,7 +94,7 @@ pub fn open(number: Number) {
   @drag = none
   @history.clear()
   replace_with(drafts.as_left(@wedding))
-  read_notebook()
+  @notebook.read(@wedding)
 }
 
 // Each change is one step to undo, except that a whole drag is one.
@@ -150,30 +147,13 @@ pub fn survey_fit() {
   if not @is_at_rest { return }
   fit = @courtship.pose
   survey = Survey.of(@wedding.home, @wedding.visitor, fit)
-  if survey is :worth(docking) {
-    @notebook.add(docking)
-    save_notebook()
-  }
-
+  if survey is :worth(docking) { @notebook.add(docking) }
   was_crowded_out = survey is :worth(_) and not @notebook.lists(fit)
   @news = News { finding: Finding { survey, was_crowded_out } }
 }
 
 pub fn choose(entry: Docking) {
   if @is_at_rest { arrange(entry.courtship) }
-}
-
-pub fn strike_out(entry: Docking) {
-  @notebook.strike_out(entry.courtship.pose)
-  save_notebook()
-}
-
-fn read_notebook() {
-  (@notebook, @is_notebook_unsaved) = (notebooks.at(@wedding), false)
-}
-
-fn save_notebook() {
-  @is_notebook_unsaved = not notebooks.save(@wedding, @notebook)
 }
 
 pub fn pick_up() {

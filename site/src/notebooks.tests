@@ -192,3 +192,16 @@ test "in a random game, an entry gives realms that can dock, with the figures th
     expect tab.count(css(".entry[aria-current]")) == 1 and worths(tab) == listed
   }
 }
+
+test "once another wedding is opened, it's that one's notebook that's saved and shared" {
+  first = open_tab("/?wedding=1")
+  press_keys(first, "left left s")
+  open_wedding_2_from_the_album(first)
+  press_keys(first, "q up up up up left left left left s")
+  second = open_tab("/?wedding=2")
+  expect worths(second) == [14.0]
+  second.click("Strike out entry 1, of 14 steps")
+  expect worths(first) == []
+  first.back()
+  expect worths(first) == [1.0]
+}
