@@ -25,9 +25,8 @@ pub data Finding { survey: Survey, was_crowded_out: Bool = false }
 pub data News { outcome: Outcome = Outcome {}, finding: Finding? = none }
 
 data Drag {
-  start: Courtship,         // How things stood when the visitor was picked up.
-  news: News = News {},     // What was said of that, while things stand otherwise.
-  has_flown: Bool = false,  // Whether the visitor has turned or slid since.
+  start: Courtship,      // How things stood when the visitor was picked up.
+  news: News = News {},  // What was said of that, while things stand otherwise.
 }
 
 pub var wedding = Wedding(address.asked_for else keepsakes.album.next_to_play())
@@ -62,7 +61,6 @@ pub live spots = Set.of(@overlaps + @courtship.scars(:home) + @courtship.scars(:
 pub live contacts = @courtship.settled_contacts()
 pub live stretch = longest_line(@contacts)
 pub live is_dragging = @drag is not none
-pub live is_held_still = @drag is some(drag) and not drag.has_flown
 pub live is_arranging = @phase is :arranging
 live is_at_rest = @is_arranging and not @is_dragging
 pub live can_dock = @overlaps.is_empty() and not @stretch.is_empty()
@@ -108,7 +106,6 @@ fn arrange(take next: Courtship) {
 fn replace_with(take next: Courtship) {
   old_news = replace(edit @news, News {})
   if edit @drag is some(drag) {
-    if next.pose != @courtship.pose { drag.has_flown = true }
     if @courtship == drag.start { drag.news = old_news }
     if next == drag.start { @news = drag.news }
   }

@@ -42,7 +42,7 @@ pub view Disputes() {
       <path class="protected" d={tile_path(place, 1.0)}/>
     }
   }
-  if pointer.hovered is some(place) and has_land(place) {
+  if pointer.outlined is some(place) and has_land(place) {
     <path class="hovered" d={tile_path(place, 0.95)}/>
   }
 }

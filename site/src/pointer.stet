@@ -17,14 +17,27 @@ var slack = Point {}
 // The latest event of a mouse or a pen that's in the sky.
 var cursor: PointerEvent? = none
 
-// The place that was outlined when the button went down, until the pointer is dragged away.
-var pressed: Hex? = none
+// A mouse or a pen taps the place that was outlined when it went down, and a finger the place that
+// it's lifted from.
+type Tap = by_cursor(Hex) | by_finger
 
-// The place that a click would tap. The view can move under a mouse that keeps still.
-pub live hovered: Hex? = if not game.is_dragging {
+// The press that's under way, for as long as it's a tap. It stops being one when it's dragged away,
+// when another pointer joins it, when it no longer holds the visitor, or when the visitor moves.
+var tap: Tap? = none
+
+task end_tap {
+  run while @tap is not none
+
+  fit = game.courtship.pose
+  await until not game.is_dragging or game.courtship.pose != fit
+  @tap = none
+}
+
+// The place that has the mouse's outline. The view can move under a mouse that keeps still.
+pub live outlined: Hex? = if not game.is_dragging {
   @cursor.map(event => place_of(event))
-} else if game.is_held_still {
-  @pressed
+} else if @tap is some(:by_cursor(place)) {
+  place
 } else {
   none
 }
@@ -52,7 +65,14 @@ fn follow(event: PointerEvent) {
 pub fn press(event: PointerEvent) {
   if event.button != 0 { return }
   follow(event)
-  @pressed = if game.is_dragging { none } else { @hovered }
+  @tap = if game.is_dragging {
+    none
+  } else if event.touch {
+    :by_finger
+  } else {
+    :by_cursor(place_of(event))
+  }
+
   @pointers.press(event)
   @slack = Point {}
   game.pick_up()
@@ -61,7 +81,7 @@ pub fn press(event: PointerEvent) {
 pub fn move(event: PointerEvent) {
   follow(event)
   motion = @pointers.move(event) else return
-  @pressed = none
+  @tap = none
   shift = Point { x: motion.dx, y: motion.dy } * camera.frame.units_per_pixel(box_of(event))
   if motion.pointer_count > 1 {
     // The first finger of a pinch looked like a drag.
@@ -82,10 +102,13 @@ fn steer(shift: Point) {
 }
 
 pub fn lift(event: PointerEvent) {
-  is_tap = @pointers.lift(event) and game.is_held_still
-  place = if event.touch { place_of(event) } else { @hovered }
+  was_alone_and_still = @pointers.lift(event)
   if @pointers.count() == 0 { game.put_down() }
-  if is_tap { game.trim(place else return) }
+  if not was_alone_and_still { return }
+  match @tap else return {
+    :by_cursor(place) => game.trim(place)
+    :by_finger => game.trim(place_of(event))
+  }
 }
 
 pub fn leave() { @cursor = none }

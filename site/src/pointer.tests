@@ -145,7 +145,7 @@ fn right_click_at(tab: BrowserTab, q: Int, r: Int) {
   tab.finger_up()
   tab.finger_up(finger: 2)
   tab.hover(css(".realms"))
-  expect outlined(tab) == Hex { q, r }
+  expect outlined_tile(tab) == Hex { q, r }
   tab.right_click(css(".realms"))
 }
 
@@ -244,7 +244,7 @@ test "a press is no tap if the visitor moves meanwhile, by any means, even if it
 }
 
 // The tile that has the mouse's outline.
-fn outlined(tab: BrowserTab) -> Hex? {
+fn outlined_tile(tab: BrowserTab) -> Hex? {
   if tab.count(css(".hovered")) == 0 { return none }
   path = tab.attribute(css(".hovered"), "d")
   for r in -6..=14 {
@@ -261,10 +261,10 @@ test "the outline stays under a resting mouse as the view moves" {
   draw_fewer_frames(tab)
   wait(2s)
   point_at(tab, 3, 0)
-  expect outlined(tab) == Hex { q: 3, r: 0 }
+  expect outlined_tile(tab) == Hex { q: 3, r: 0 }
   fly_to_the_fit(tab)
   wait(2s)
-  expect outlined(tab) == Hex { q: 1, r: 0 }
+  expect outlined_tile(tab) == Hex { q: 1, r: 0 }
   tab.pointer_down()
   tab.pointer_up()
   expect tab.is_visible("Given up by Applemere, column 1, row 0")
@@ -316,12 +316,12 @@ test "whatever moves under a resting mouse, an outline is under it, and a click 
   mouse = rest_and_upset(tab, each(Upset.all))
   for _ in 0..5 {
     wait(200ms)
-    expect outlined(tab) is none or tab.bounding_box(css(".hovered")).overlaps(mouse)
+    expect outlined_tile(tab) is none or tab.bounding_box(css(".hovered")).overlaps(mouse)
   }
 
-  before = outlined(tab)
+  before = outlined_tile(tab)
   tab.pointer_down()
-  release_on(tab, [before, outlined(tab)])
+  release_on(tab, [before, outlined_tile(tab)])
 }
 
 test "a click shaves the outlined tile, though the mouse or the view slips before it's let go" {
@@ -333,10 +333,10 @@ test "a click shaves the outlined tile, though the mouse or the view slips befor
   tab.point_at(css(".realms"), 87.5, 0.0)
   is_view_moving = each(false, true)
   if is_view_moving { fly_to_the_fit(tab) }
-  before = outlined(tab)
+  before = outlined_tile(tab)
   tab.pointer_down()
   if is_view_moving { wait(2s) } else { tab.point_at(css(".realms"), 85.5, 0.0) }
-  expect before is not none and outlined(tab) == before
+  expect before is not none and outlined_tile(tab) == before
   release_on(tab, [before])
   expect tab.count(css(".scar")) == 1
 }
@@ -345,7 +345,7 @@ test "there's no outline during a press that's no longer a tap" {
   tab = open_tab("/?wedding=1")
   draw_fewer_frames(tab)
   hold(tab, 1, 0)
-  expect outlined(tab) == Hex { q: 1, r: 0 }
+  expect outlined_tile(tab) == Hex { q: 1, r: 0 }
   each(tab.press("e"), point_at(tab, 2, 0), tab.finger_down(css(".stage"), 150.0, 300.0))
-  expect outlined(tab) is none
+  expect outlined_tile(tab) is none
 }
