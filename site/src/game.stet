@@ -1,9 +1,9 @@
-// The wedding that's open, and how the player has arranged it.
-import extra/undo
+// The wedding that's open, and what the player can do in each phase of it.
 import ./address
 import ./drafts
 import ./keepsakes
 import ./notebooks
+import ./rules/board { Board, Finding, News }
 import ./rules/courtship { Courtship, Outcome }
 import ./rules/docking { Docking }
 import ./rules/edge { longest_line }
@@ -19,25 +19,13 @@ pub type Phase =
   | docked(own: Docking, arranged: Docking)
   | comparing(own: Docking)  // The page's best is on show, and the player's waits behind it.
 
-pub data Finding { survey: Survey, was_crowded_out: Bool = false }
-
-// What came of the last tap, and what the last survey found. Both stay until the next move.
-pub data News { outcome: Outcome = Outcome {}, finding: Finding? = none }
-
-data Drag {
-  start: Courtship,      // How things stood when the visitor was picked up.
-  news: News = News {},  // What was said of that, while things stand otherwise.
-}
-
 pub var wedding = Wedding(address.asked_for else keepsakes.album.next_to_play())
 pub var phase = Phase.arranging
-pub var courtship = drafts.as_left(@wedding)
-var history = undo.History<Courtship>.new()
-var drag: Drag? = none
-pub var news = News {}
-
+var board = Board(drafts.as_left(@wedding))
 pub live notebook = notebooks.kept_for(@wedding)
 
+pub live courtship = @board.now().courtship
+pub live news = @board.now().news
 pub live best = best_docking(@wedding.home, @wedding.visitor)
 
 // The player's longest dance at this wedding.
@@ -60,11 +48,11 @@ pub live spots = Set.of(@overlaps + @courtship.scars(:home) + @courtship.scars(:
 
 pub live contacts = @courtship.settled_contacts()
 pub live stretch = longest_line(@contacts)
-pub live is_dragging = @drag is not none
+pub live is_dragging = @board.is_dragging()
 pub live is_arranging = @phase is :arranging
 live is_at_rest = @is_arranging and not @is_dragging
 pub live can_dock = @overlaps.is_empty() and not @stretch.is_empty()
-pub live can_undo = @history.can_undo()
+pub live can_undo = @board.can_undo()
 
 // The rules' proofs stop at these vars, so the page's tests check them after every event.
 tested claim @courtship.home.chart == @wedding.home and @courtship.visitor.chart == @wedding.visitor
@@ -89,28 +77,12 @@ pub fn open(number: Number) {
   if number == @wedding.number { return }
   @wedding = Wedding(number)
   @phase = :arranging
-  @drag = none
-  @history.clear()
-  replace_with(drafts.as_left(@wedding))
+  @board = Board(drafts.as_left(@wedding))
   @notebook.read(@wedding)
 }
 
-// Each change is one step to undo, except that a whole drag is one.
 fn arrange(take next: Courtship) {
-  if not @is_arranging or next == @courtship { return }
-  if not @is_dragging { @history.record(@courtship) }
-  replace_with(next)
-}
-
-// A drag may yet turn out to be no move, so it only sets the news aside.
-fn replace_with(take next: Courtship) {
-  old_news = replace(edit @news, News {})
-  if edit @drag is some(drag) {
-    if @courtship == drag.start { drag.news = old_news }
-    if next == drag.start { @news = drag.news }
-  }
-
-  @courtship = next
+  if @is_arranging { @board.arrange(next) }
 }
 
 pub fn slide(step: Hex) {
@@ -129,7 +101,7 @@ pub fn trim(place: Hex) {
   var next = @courtship
   result = next.trim_at(place)
   arrange(next)
-  if result != Outcome {} { @news.outcome = result }
+  if result != Outcome {} { @board.now().news.outcome = result }
 }
 
 pub fn restore_all() {
@@ -146,7 +118,7 @@ pub fn survey_fit() {
   survey = Survey.of(@wedding.home, @wedding.visitor, fit)
   if survey is :worth(docking) { @notebook.add(docking) }
   was_crowded_out = survey is :worth(_) and not @notebook.lists(fit)
-  @news = News { finding: Finding { survey, was_crowded_out } }
+  @board.now().news = News { finding: Finding { survey, was_crowded_out } }
 }
 
 pub fn choose(entry: Docking) {
@@ -154,35 +126,22 @@ pub fn choose(entry: Docking) {
 }
 
 pub fn pick_up() {
-  if @is_at_rest { @drag = Drag { start: @courtship } }
+  if @is_arranging { @board.pick_up() }
 }
 
-pub fn put_down() {
-  start = @drag.take()?.start else return
-  if start != @courtship { @history.record(start) }
-}
-
-pub fn cancel_drag() {
-  arrange(@drag?.start else return)
-  @drag = none
-}
+pub fn put_down() { @board.put_down() }
+pub fn cancel_drag() { @board.cancel_drag() }
 
 pub fn take_back() {
-  if not @is_arranging { return undock() }
-  if @is_dragging { return cancel_drag() }
-  if not @can_undo { return }
-  @history.undo(edit @courtship)
-  @news = News {}
+  if @is_arranging { @board.take_back() } else { undock() }
 }
 
 pub fn dock() {
   if not @is_arranging { return }
   arranged = Docking.of(@courtship) catch _ { return }
-  put_down()
   docking = with_land_back(arranged)
-  arrange(docking.courtship)
+  @board.dock(docking.courtship)
   keepsakes.remember(@wedding, docking)
-  @news = News {}
   @phase = :docked(docking, arranged)
 }
 
