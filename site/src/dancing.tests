@@ -86,6 +86,7 @@ test "the page's best can be shown, and the player's own comes back afterward" {
   dock_and_skip(tab)
   tab.click("Show the page's best")
   wait(5s)
+  expect herald(tab) == "This is the best docking that the page found, with 17 steps."
   expect visitor_stance(tab) == (4, 2, 0.0) and tab.count(css(".dancer")) == 17
   expect allowances(tab) == all_spent
   expect gauges(tab) == ["3 steps", "17 steps"] and tab.count(css(".firework")) == 0

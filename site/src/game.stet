@@ -3,6 +3,7 @@ import ./address
 import ./drafts
 import ./keepsakes
 import ./notebooks
+import ./rules/advice { Advice }
 import ./rules/board { Board, Finding, News }
 import ./rules/courtship { Courtship, Outcome }
 import ./rules/docking { Docking }
@@ -53,6 +54,9 @@ pub live is_arranging = @phase is :arranging
 live is_at_rest = @is_arranging and not @is_dragging
 pub live can_dock = @overlaps.is_empty() and not @stretch.is_empty()
 pub live can_undo = @board.can_undo()
+
+pub live advice =
+  Advice.of(@courtship, @stretch.size, @best.steps(), is_surveyed: @news.finding is not none)
 
 // The rules' proofs stop at these vars, so the page's tests check them after every event.
 tested claim @courtship.home.chart == @wedding.home and @courtship.visitor.chart == @wedding.visitor

@@ -71,7 +71,7 @@ test "the notebook keeps the five longest, in order, and an entry can be struck 
 
   press_keys(tab, "up s")
   expect finding(tab).starts_with("This fit is worth 3 steps.") and marked(tab) == []
-  expect finding(tab).contains("wasn't kept")
+  expect finding(tab).ends_with(". It wasn't kept, as the notebook had five at least as long.")
   choose_entry(tab, 1)
   tab.press("s")
   expect worths(tab) == [9.0, 9.0, 7.0, 6.0, 4.0] and marked(tab) == [1]

@@ -79,30 +79,17 @@ view Herald() {
   }
 
   live advice = match game.phase {
-    :arranging => words.advice(
-      game.wedding.number,
-      game.courtship,
-      game.stretch.size,
-      game.best.steps(),
-      is_surveyed: game.news.finding is not none,
-    )
+    :arranging => words.advise(game.wedding.number, game.advice)
     :docked(docking, _) =>
       words.announcement(game.wedding.number, docking.steps(), procession.is_over)
-    :comparing(_) =>
-      "This is the best docking that the page found, with {words.steps(game.best.steps())}."
+    :comparing(_) => words.best_on_show(game.best.steps())
   }
 
   <div class="herald" role="status">
     <p class.refused={game.news.outcome.is_refused()}>
       if not @report.is_empty() { <strong>{@report}</strong> " " }
       if game.news.finding is some(finding) {
-        <b class="finding">
-          {words.finding(game.wedding.number, finding.survey)}
-          if finding.was_crowded_out {
-            " It wasn't kept, as the notebook had five at least as long."
-          }
-        </b>
-        " "
+        <b class="finding">{words.finding(game.wedding.number, finding)}</b> " "
       }
       <span>{@advice}</span>
     </p>
@@ -110,8 +97,6 @@ view Herald() {
 }
 
 view Helm() {
-  live is_whole = game.courtship.home.cuts.is_empty() and game.courtship.visitor.cuts.is_empty()
-
   <div class="helm">
     <button on.click={game.turn(-1)}><Icon name={icons.rotate_ccw}/>"Turn left"</button>
     <button on.click={game.turn(1)}><Icon name={icons.rotate_cw}/>"Turn right"</button>
@@ -119,7 +104,7 @@ view Helm() {
     <button disabled={not game.can_undo} on.click={game.take_back()}>
       <Icon name={icons.undo_2}/>"Undo"
     </button>
-    <button disabled={@is_whole} on.click={game.restore_all()}>
+    <button disabled={game.courtship.is_whole()} on.click={game.restore_all()}>
       <Icon name={icons.sprout}/>"Restore land"
     </button>
   </div>

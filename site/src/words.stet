@@ -1,8 +1,8 @@
 // What the page says to the player.
-import ./rules/courtship { Courtship, Family, Objection, Outcome }
+import ./rules/advice { Advice, Remedy }
+import ./rules/board { Finding }
+import ./rules/courtship { Family, Objection, Outcome }
 import ./rules/docking { Docking }
-import ./rules/remedy { Remedy }
-import ./rules/survey { Survey }
 import ./rules/verdict { splendid_from }
 import ./rules/wedding { Number, couple, realm_name }
 
@@ -34,44 +34,40 @@ fn refusal(number: Number, objection: Objection) -> Text {
   }
 }
 
-pub fn finding(number: Number, survey: Survey) -> Text {
-  match survey {
+pub fn finding(number: Number, found: Finding) -> Text {
+  worth = match found.survey {
     :apart => "The realms don't touch, so this fit has no worth."
     :no_sharing => "No sharing can dock, so this fit has no worth."
     :worth(docking) => "This fit is worth {steps(docking.steps())}. "
       + "{realm_name(number, :home)} would lose {tiles(docking.loss(:home))}, "
       + "and {realm_name(number, :visitor)} {tiles(docking.loss(:visitor))}."
   }
+
+  if not found.was_crowded_out { return worth }
+  "{worth} It wasn't kept, as the notebook had five at least as long."
 }
 
-// What to do next. `stretch` is the length of the longest stretch of contact, and `best` is the
-// page's. `is_surveyed` is whether the advice follows a survey's finding.
-pub fn advice(
-  number: Number,
-  courtship: Courtship,
-  stretch: Int,
-  best: Int,
-  is_surveyed: Bool = false,
-) -> Text {
-  overlaps = courtship.overlaps().size
-  overlap = overlaps.with_noun("tile overlaps", "tiles overlap")
-  if courtship.is_hopeless() {
-    "{overlap}, which is more than the families can spare. Try another fit."
-  } else if overlaps > 0 {
-    match Remedy.of(courtship) {
-      :shave =>
-        "{overlap}. Tap a striped tile to shave it, and again to have the other family give it up."
-      :restore => "{overlap}. To pay for that, first restore the land that was shaved elsewhere."
-      :pass_along => "{overlap}. Tap a tile that has already been given up, to change who loses it."
-      :another_fit if is_surveyed => "{overlap}. Look for another fit."
-      :another_fit => "{overlap}, but no sharing can dock. Look for another fit."
-    }
-  } else if stretch >= best {
-    "The coasts meet for {steps(stretch)}, and the page found nothing longer. Time to dock!"
-  } else if stretch > 0 {
-    "The coasts meet for {steps(stretch)}. Dock here, or look for a longer seam."
-  } else {
-    "Drag {realm_name(number, :visitor)} over to {realm_name(number, :home)}, and turn it until their coasts nearly fit."
+pub fn advise(number: Number, advice: Advice) -> Text {
+  match advice {
+    :bring_together => "Drag {realm_name(number, :visitor)} over to {realm_name(number, :home)}, and turn it until their coasts nearly fit."
+    :dock_or_look_on(length) =>
+      "The coasts meet for {steps(length)}. Dock here, or look for a longer seam."
+    :dock(length) =>
+      "The coasts meet for {steps(length)}, and the page found nothing longer. Time to dock!"
+    :overlap(count, remedy) => on_overlap(count, remedy)
+  }
+}
+
+fn on_overlap(count: Int, remedy: Remedy) -> Text {
+  overlap = count.with_noun("tile overlaps", "tiles overlap")
+  match remedy {
+    :shave =>
+      "{overlap}. Tap a striped tile to shave it, and again to have the other family give it up."
+    :restore => "{overlap}. To pay for that, first restore the land that was shaved elsewhere."
+    :pass_along => "{overlap}. Tap a tile that has already been given up, to change who loses it."
+    :hopeless => "{overlap}, which is more than the families can spare. Try another fit."
+    :no_sharing => "{overlap}, but no sharing can dock. Look for another fit."
+    :another_fit => "{overlap}. Look for another fit."
   }
 }
 
@@ -94,6 +90,10 @@ pub fn announcement(number: Number, length: Int, is_over: Bool) -> Text {
   } else {
     "The realms are joined! {couple(number)} lead their guests along the seam."
   }
+}
+
+pub fn best_on_show(best: Int) -> Text {
+  "This is the best docking that the page found, with {steps(best)}."
 }
 
 pub fn comparison(length: Size, best: Size) -> Text {

@@ -26,6 +26,8 @@ pub fn Courtship.pose_of(self, family: Family) -> Pose {
   if family == :home { Pose {} } else { @pose }
 }
 
+pub fn Courtship.is_whole(self) -> Bool { @home.is_whole() and @visitor.is_whole() }
+
 // Where the visitor's land lies in the sky.
 pub fn Courtship.visiting_land(self) -> List<Hex> {
   claim result.size == @visitor.land.size
@@ -65,12 +67,6 @@ pub fn Courtship.scars(self, family: Family) -> List<Hex> {
   }
 
   @realm(family).lost().map(tile => @pose_of(family).place(tile))
-}
-
-// With nothing shaved, more tiles would overlap than the two allowances come to.
-pub fn Courtship.is_hopeless(self) -> Bool {
-  overlaps = @visitor.chart.land.count(tile => @home.chart.land.has(@pose.place(tile)))
-  overlaps > @home.chart.allowance + @visitor.chart.allowance
 }
 
 // The fewest sides to cross from one realm to the other. It's 1 if they touch, and 0 if they

@@ -38,6 +38,17 @@ pub fn Realm.new(take chart: Chart) -> Realm {
   Realm { land: copy chart.land, cuts: [], chart }
 }
 
+// Land only falls with a cut, so a realm that has no cuts has lost nothing.
+pub fn Realm.is_whole(self) -> Bool {
+  claim result == is_same_land(@land, @chart.land)
+
+  prove if @cuts.is_empty() { is_within(@chart.land, @land) } by {
+    joined_land_stays_together(@chart.land, @land, uncut(@chart, @cuts), @chart.seat())
+  }
+
+  @cuts.is_empty()
+}
+
 // The tiles that have been shaved or have fallen.
 pub fn Realm.lost(self) -> List<Hex> {
   claim every tile: Hex {
@@ -59,8 +70,10 @@ pub fn Realm.allowance_left(self) -> Int {
 pub fn Realm.remainder(self) -> Chart {
   claim is_same_land(result.land, @land) and result.landmarks == @chart.landmarks
   claim result.allowance == @allowance_left()
+  claim if @is_whole() { result == @chart }
 
-  if @lost().is_empty() { return @chart }
+  // This saves working out a whole realm's chart again, which might list its land in another order.
+  if @is_whole() { return @chart }
   Chart.of(@land, @chart.landmarks, @allowance_left()) else panic("a realm is in one piece")
 }
 
