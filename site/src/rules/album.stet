@@ -1,6 +1,5 @@
 // The longest dance that the player has had at each wedding.
 import json { Json }
-import ./courtship { Courtship }
 import ./docking { Docking, the_same_land_docks_alike }
 import ./hex { Hex, Pose }
 import ./moves { Moves, is_in_reach }
@@ -8,6 +7,8 @@ import ./published { best_steps }
 import ./wedding { Number, Wedding }
 
 // A docking is kept as the moves that made it, so it goes through the rules again when it's read.
+// Their fields are spelled out here only for the saved text's sake, since a `format.Flat<Moves>`
+// gives the same text but slows the page. Nothing but `of` and `moves` should touch them.
 pub data Keepsake is Json {
   steps: Size,
   best: Size,  // Never read, but the page's first version can't open an album without it.
@@ -17,15 +18,20 @@ pub data Keepsake is Json {
 }
 
 fn Keepsake.of(docking: Docking, best: Size) -> Keepsake {
-  Courtship { home, visitor, pose } = docking.courtship
-  Keepsake { steps: docking.steps(), best, pose, home_cuts: home.cuts, visitor_cuts: visitor.cuts }
+  claim result.moves() == Moves.of(docking.courtship)
+
+  Moves { pose, home_cuts, visitor_cuts } = Moves.of(docking.courtship)
+  Keepsake { steps: docking.steps(), best, pose, home_cuts, visitor_cuts }
+}
+
+fn Keepsake.moves(self) -> Moves {
+  Moves { pose: @pose, home_cuts: @home_cuts, visitor_cuts: @visitor_cuts }
 }
 
 // The keepsake was made from this docking of the wedding's realms.
 spec fn Keepsake.is_of(self, docking: Docking, wedding: Wedding) -> Bool {
-  docking.courtship.home.is_made_by(wedding.home, @home_cuts)
-    and docking.courtship.visitor.is_made_by(wedding.visitor, @visitor_cuts)
-    and docking.courtship.pose == @pose
+  docking.courtship.is_between(wedding.home, wedding.visitor)
+    and @moves().made(docking.courtship)
     and docking.steps() == @steps
 }
 
@@ -33,17 +39,16 @@ spec fn Keepsake.is_of(self, docking: Docking, wedding: Wedding) -> Bool {
 fn Keepsake.replayed(self, wedding: Wedding) -> Docking? {
   claim if result is some(docking) {
     docking.courtship.is_between(wedding.home, wedding.visitor)
-      and docking.courtship.pose == @pose
+      and docking.courtship.pose == @moves().pose
       and docking.steps() == @steps
   }
 
   // A keepsake that hasn't been edited always comes back.
   claim every original: Docking {
-    if @is_of(original, wedding) and is_in_reach(@pose) { result is not none }
+    if @is_of(original, wedding) and is_in_reach(@moves().pose) { result is not none }
   }
 
-  moves = Moves { pose: @pose, home_cuts: @home_cuts, visitor_cuts: @visitor_cuts }
-  courtship = try moves.replayed(wedding)
+  courtship = try @moves().replayed(wedding)
   prove every original: Docking {
     if @is_of(original, wedding) and courtship.visiting_land() returns _ {
       original.is_a_best_seam_for(courtship)
