@@ -1,7 +1,7 @@
 // Hints, which trace the page's best seam on one coast, and then on the other.
-import browser
 import icons { Icon }
 import ./camera
+import ./drawing
 import ./game
 import ./rules/courtship { Family }
 import ./rules/edge { Edge }
@@ -51,22 +51,13 @@ var box: Point? = none
 task measure {
   run while @hint != :hidden
 
-  drawing = document.query_selector(".realms") else return
-  ResizeObserver(_ => {
-    rect = drawing.get_bounding_client_rect()
-    @box = if rect.width > 0.0 and rect.height > 0.0 {
-      Point { x: rect.width, y: rect.height }
-    } else {
-      none
-    }
-  }).observe(drawing)
-
-  await until false  // The observer lasts as long as this task.
+  await drawing.watch_box(now => @box = now.map(rect => Point { x: rect.width, y: rect.height }))
 }
 
-live heart_scale = match @box {
-  some(pixels) => max(1.0, least_pixels_a_unit * camera.frame.units_per_pixel(pixels))
-  none => 1.0
+live heart_scale = if @box is some(pixels) and pixels.x > 0.0 and pixels.y > 0.0 {
+  max(1.0, least_pixels_a_unit * camera.frame.units_per_pixel(pixels))
+} else {
+  1.0
 }
 
 pub view Traces() {

@@ -1,7 +1,7 @@
 // What the mouse, a pen or a finger does in the sky.
-import page
 import extra/gestures
 import ./camera
+import ./drawing
 import ./game
 import ./rules/hex { Hex }
 import ./scene/plane { Point, center_of, tile_aimed_at, tile_under }
@@ -46,8 +46,8 @@ pub live outlined: Hex? = if not game.is_dragging {
 task lose_cursor {
   run while @cursor is not none
 
-  box = page.rect(".realms")
-  await page.watch_rect(".realms", now => if now != box { @cursor = none })
+  box = drawing.box()
+  await drawing.watch_box(now => if now != box { @cursor = none })
 }
 
 fn box_of(event: PointerEvent) -> Point { Point { x: event.width, y: event.height } }
