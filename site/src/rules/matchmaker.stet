@@ -22,7 +22,7 @@ pub fn best_docking(home: Chart, visitor: Chart) -> Docking {
     steps = best?.steps() else 0
     if prospect.contacts <= steps { break }
     courtship.pose = prospect.pose
-    if best_trimming(courtship, steps) is some(better) { best = better }
+    if longest_sharing(courtship, steps) is some(better) { best = better }
   }
 
   best else panic("any two realms can be set side by side")
@@ -67,8 +67,13 @@ type Share = Int
 // An edge is only a contact in the end if each family keeps its own tile there.
 data Contact { edge: Edge, home_tile: Share, visitor_tile: Share }
 
-// The best docking in one pose, if it has more steps than `to_beat`.
-fn best_trimming(courtship: Courtship, to_beat: Int) -> Docking? {
+// The longest sharing of one fit's overlap, if it has more steps than `to_beat`.
+//
+// `Fit.find_sharing` in survey.stet searches the same sharings, and is proved to find the best. But
+// it shaves the realms for each, which is too slow for all of a wedding's fits. This one first
+// rules out most of them by counting contacts, takes the first of any equals, and isn't proved to
+// miss none. wedding.tests checks that the two agree at every wedding's best fit.
+fn longest_sharing(courtship: Courtship, to_beat: Int) -> Docking? {
   claim if result is some(docking) {
     docking.courtship.is_between(courtship.home.chart, courtship.visitor.chart)
   }
@@ -87,7 +92,7 @@ fn best_trimming(courtship: Courtship, to_beat: Int) -> Docking? {
     edges = possible.filter(contact => contact.survives(home_gives)).map(contact => contact.edge)
     if longest_line(edges).size <= steps { continue }
 
-    docking = Docking.of(trimmed(courtship, overlaps, home_gives)) catch _ { continue }
+    docking = Docking.of(shared_out(courtship, overlaps, home_gives)) catch _ { continue }
     if docking.steps() > steps { (steps, best) = (docking.steps(), docking) }
   }
 
@@ -107,7 +112,7 @@ fn is_affordable(courtship: Courtship, home_gives: Share, overlaps: Int) -> Bool
 }
 
 // A cut that a family refuses is left out, and then the realms still overlap.
-fn trimmed(courtship: Courtship, overlaps: [Hex], home_gives: Share) -> Courtship {
+fn shared_out(courtship: Courtship, overlaps: [Hex], home_gives: Share) -> Courtship {
   var home_cuts = List<Hex>(), visitor_cuts = List<Hex>()
   for place in overlaps {
     if (share_of(place, overlaps) & home_gives) != 0 {

@@ -131,6 +131,9 @@ type Wanted = first | best
 
 // Shares out the overlap from `next` on. `ours` and `theirs` are the tiles that the home family and
 // the visitor have to give up so far.
+//
+// `longest_sharing` in matchmaker.stet searches the same sharings, and is quick enough for all of a
+// wedding's fits. This one is for a single fit, where it has to be exact and to break ties by rule.
 fn Fit.find_sharing(self, next: Int, ours: [Hex], theirs: [Hex], wanted: Wanted) -> Docking? {
   proved require @is_shared_up_to(next, ours, theirs)
   claim if result is some(docking) { is_sharing(docking, @home, @visitor, @pose) }
