@@ -18,7 +18,7 @@ test "on a phone, a full notebook takes nothing from the sky, and opens over it"
   fill_the_notebook(tab)
   tab.resize(390, 800)
 
-  // These are the sizes from before there was a notebook.
+  // These are the sizes that they'd have with no notebook on the page.
   (sky, realms) = (tab.bounding_box(css(".stage")), tab.bounding_box(css(".realms")))
   expect sky.width == 390.0 and sky.height >= 566.7 and realms.height >= 458.0
 

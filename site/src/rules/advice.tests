@@ -43,7 +43,8 @@ test "the advice is to tap or restore just where some sharing can dock, whatever
   }
 }
 
-// A slow model, from the ticket's words. It taps each striped tile once or twice, in every order.
+// A slow model of README.md's rule for when to advise a tap. It taps each striped tile once or
+// twice, in every order.
 fn can_tap_to_a_docking(courtship: Courtship, edit seen: Set<List<List<Hex>>>) -> Bool {
   if courtship.overlaps().is_empty() {
     return (Docking.of(courtship).steps() > 0) catch _ { false }

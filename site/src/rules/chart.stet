@@ -1,4 +1,4 @@
-// A realm as it was surveyed, before anything was shaved from it.
+// A whole realm, before anything is shaved from it.
 import ./hex { Hex }
 import ./land { has_no_repeats, is_one_piece, piece_around }
 

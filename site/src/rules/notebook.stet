@@ -30,9 +30,9 @@ pub fn Notebook.add(edit self, docking: Docking) {
   claim if (old self).lists(docking.courtship.pose) {
     @entries == before
   } else {
-    @entries.size == min(before.size + 1, 5) and any place in 0..=before.size {
-      (every i, entry in before { (i < place) == (entry.steps() >= docking.steps()) })
-        and @entries == (before[..place] + [docking] + before[place..])[..@entries.size]
+    @entries.size == min(before.size + 1, 5) and any index in 0..=before.size {
+      (every i, entry in before { (i < index) == (entry.steps() >= docking.steps()) })
+        and @entries == (before[..index] + [docking] + before[index..])[..@entries.size]
     }
   }
 
@@ -41,8 +41,8 @@ pub fn Notebook.add(edit self, docking: Docking) {
   claim every i, entry in before { i < @entries.size and @entries[i].steps() >= entry.steps() }
 
   if @lists(docking.courtship.pose) { return }
-  place = @entries.find_where(entry => entry.steps() < docking.steps()) else @entries.size
-  @entries.insert(place, docking)
+  index = @entries.find_where(entry => entry.steps() < docking.steps()) else @entries.size
+  @entries.insert(index, docking)
   @entries.truncate(most_entries)
 }
 

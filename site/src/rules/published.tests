@@ -4,20 +4,20 @@ import ./chart { Chart }
 import ./wedding { Wedding, season_length }
 
 // All that a player can tell about a realm. The order in which its land is listed is left out.
-fn survey(chart: Chart) -> Text {
+fn description(chart: Chart) -> Text {
   land = chart.land.map(tile => (tile.q, tile.r)).sorted().map(((q, r)) => "{q},{r}")
   marks = chart.landmarks.map(mark => "{mark.kind.name} {mark.tile.q},{mark.tile.r}")
   "{land.join(" ")}; {marks.join(" ")}; {chart.allowance}\n"
 }
 
 fn fingerprint(season: Int) -> Text {
-  var surveys = ""
+  var descriptions = ""
   for i in 1..=season_length {
     wedding = Wedding(Number((season - 1) * season_length + i))
-    surveys += survey(wedding.home) + survey(wedding.visitor)
+    descriptions += description(wedding.home) + description(wedding.visitor)
   }
 
-  codec.hex(sha256.sha256(surveys)[..4])
+  codec.hex(sha256.sha256(descriptions)[..4])
 }
 
 // One for each season, taken from the weddings as they were first published.

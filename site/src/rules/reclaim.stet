@@ -20,7 +20,7 @@ spec fn costs_nothing(after: Courtship, before: Courtship) -> Bool {
 
 // It has more land in all, or else a longer dance, or else at least as much land for the home
 // family.
-spec fn is_as_good(docking: Docking, other: Docking) -> Bool {
+spec fn is_as_good_a_return(docking: Docking, other: Docking) -> Bool {
   home_gain = docking.courtship.home.land.size - other.courtship.home.land.size
   gain = home_gain + docking.courtship.visitor.land.size - other.courtship.visitor.land.size
   longer = docking.seam.size - other.seam.size
@@ -32,7 +32,7 @@ spec fn is_as_good(docking: Docking, other: Docking) -> Bool {
 pub fn with_land_back(docking: Docking) -> Docking {
   claim costs_nothing(result.courtship, docking.courtship) and result.steps() >= docking.steps()
   claim every other: Docking {
-    if costs_nothing(other.courtship, docking.courtship) { is_as_good(result, other) }
+    if costs_nothing(other.courtship, docking.courtship) { is_as_good_a_return(result, other) }
   }
 
   // Unless some land comes back, there's no change to undo.
@@ -42,7 +42,9 @@ pub fn with_land_back(docking: Docking) -> Docking {
   var best = docking
   for at, way in ways {
     invariant every other: Docking {
-      if ways[..at].any(tried => is_alike(other.courtship, tried)) { is_as_good(best, other) }
+      if ways[..at].any(tried => is_alike(other.courtship, tried)) {
+        is_as_good_a_return(best, other)
+      }
     }
 
     best = better_of(best, way)
@@ -71,9 +73,10 @@ spec fn has_same_land(a: Realm, b: Realm) -> Bool {
 }
 
 fn better_of(take best: Docking, way: Courtship) -> Docking {
-  claim result == old best or (result.courtship == way and merit(result) > merit(old best))
+  claim result == old best
+    or (result.courtship == way and return_rank(result) > return_rank(old best))
   claim every other: Docking {
-    if is_alike(other.courtship, way) { is_as_good(result, other) }
+    if is_alike(other.courtship, way) { is_as_good_a_return(result, other) }
   }
 
   if land_left(way) < land_left(best.courtship) { return best }
@@ -86,12 +89,12 @@ fn better_of(take best: Docking, way: Courtship) -> Docking {
   }
 
   next = Docking.of(way) catch _ { return best }
-  if merit(next) > merit(best) { next } else { best }
+  if return_rank(next) > return_rank(best) { next } else { best }
 }
 
 // Only one family can have a place that both have lost. More tiles in all come first, then more
 // steps, and then more tiles for the home family.
-fn merit(docking: Docking) -> (Int, Int, Int) {
+fn return_rank(docking: Docking) -> (Int, Int, Int) {
   (land_left(docking.courtship), docking.steps(), docking.courtship.home.land.size)
 }
 

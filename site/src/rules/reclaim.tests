@@ -88,8 +88,8 @@ fn model_growth(land: [Hex], lost: [Hex], barred: [Hex]) -> List<Hex> {
   grown
 }
 
-// A slow model, from the ticket's words. It gives each land that the two may be left with, which
-// is more than one only if they have both lost some place.
+// A slow model of README.md's rules for land that comes back. It gives each land that the two may
+// be left with, which is more than one only if they have both lost some place.
 fn model(courtship: Courtship) -> List<(List<Hex>, List<Hex>)> {
   (green, purple) = (courtship.home.land, courtship.visiting_land())
   contested = courtship.scars(:home).filter(place => courtship.scars(:visitor).has(place))
@@ -128,14 +128,14 @@ test "the land that comes back is what a slow model gives, and then no more does
     before = Docking.of(random_courtship(wedding, edit rng)) catch _ { continue }
     after = with_land_back(before)
     ways = model(before.courtship)
-    merits = ways.map(
+    ranks = ways.map(
       ((ours, theirs)) => (ours.size + theirs.size, longest_stretch(ours, theirs).size, ours.size)
     )
     (green, purple) = (after.courtship.home.land, after.courtship.visiting_land())
     expect ways.any(
       ((ours, theirs)) => Set.of(ours) == Set.of(green) and Set.of(theirs) == Set.of(purple)
     )
-    expect merits.max() == (green.size + purple.size, after.steps(), green.size)
+    expect ranks.max() == (green.size + purple.size, after.steps(), green.size)
     expect with_land_back(after) == after
     if after != before { returns += 1 }
     if ways.size > 1 { contests += 1 }

@@ -26,7 +26,7 @@ pub spec fn is_sharing(docking: Docking, home: Chart, visitor: Chart, pose: Pose
 }
 
 // Its dance is longer, or else is as long and leaves the families at least as much land.
-spec fn is_as_good(docking: Docking, other: Docking) -> Bool {
+spec fn is_as_good_a_sharing(docking: Docking, other: Docking) -> Bool {
   docking.seam.size > other.seam.size
     or (docking.seam.size == other.seam.size and land_left(docking) >= land_left(other))
 }
@@ -39,7 +39,7 @@ pub fn Survey.of(home: Chart, visitor: Chart, pose: Pose) -> Survey {
   claim if result is :worth(docking) { is_sharing(docking, home, visitor, pose) }
   claim every other: Docking {
     if is_sharing(other, home, visitor, pose) {
-      result is :worth(docking) and is_as_good(docking, other)
+      result is :worth(docking) and is_as_good_a_sharing(docking, other)
     }
   }
 
@@ -139,7 +139,7 @@ fn Fit.find_sharing(self, next: Int, ours: [Hex], theirs: [Hex], wanted: Wanted)
   claim if result is some(docking) { is_sharing(docking, @home, @visitor, @pose) }
   claim every other: Docking {
     if @leads_to(other, next, ours, theirs) {
-      result is some(docking) and (wanted == :first or is_as_good(docking, other))
+      result is some(docking) and (wanted == :first or is_as_good_a_sharing(docking, other))
     }
   }
 
@@ -156,7 +156,7 @@ fn Fit.find_sharing(self, next: Int, ours: [Hex], theirs: [Hex], wanted: Wanted)
   }
 
   (some(a), some(b)) = (kept, given) else return kept else given
-  if @merit(b) > @merit(a) { b } else { a }
+  if @sharing_rank(b) > @sharing_rank(a) { b } else { a }
 }
 
 fn is_too_much(share: [Hex], chart: Chart) -> Bool {
@@ -173,7 +173,7 @@ fn Fit.docked_without(self, ours: [Hex], theirs: [Hex]) -> Docking? {
   claim if result is some(docking) { is_sharing(docking, @home, @visitor, @pose) }
   claim every other: Docking {
     if @leads_to(other, @overlap.size, ours, theirs) {
-      result is some(docking) and is_as_good(docking, other)
+      result is some(docking) and is_as_good_a_sharing(docking, other)
     }
   }
 
@@ -196,7 +196,7 @@ fn Fit.docked_without(self, ours: [Hex], theirs: [Hex]) -> Docking? {
 }
 
 // More steps come first, then fewer tiles lost, and then the home family's keeping earlier places.
-fn Fit.merit(self, docking: Docking) -> (Int, Int, List<Bool>) {
+fn Fit.sharing_rank(self, docking: Docking) -> (Int, Int, List<Bool>) {
   kept = @overlap.map(dispute => docking.courtship.home.land.has(dispute.place))
   (docking.steps(), -docking.loss(:home) - docking.loss(:visitor), kept)
 }

@@ -72,8 +72,9 @@ fn model_shaving(chart: Chart, tiles: [Hex]) -> Realm? {
   if tiles.all(tile => not realm.land.has(tile)) { realm } else { none }
 }
 
-// A slow model, from the ticket's words. It counts through the sharings in binary, with a 1 where
-// green gives way and the first place as the highest digit, so the earliest of any equals wins.
+// A slow model of README.md's rules for surveys. It counts through the sharings in binary, with a 1
+// where green gives way and the first place as the highest digit, so the earliest of any equals
+// wins.
 fn model(wedding: Wedding, pose: Pose) -> Figures? {
   places = wedding.home.land
     .filter(place => wedding.visitor.land.has(pose.tile_at(place)))

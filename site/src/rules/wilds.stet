@@ -26,8 +26,8 @@ pub fn grow_realms(recipe: Recipe, edit rng: Rng) -> (Chart, Chart) {
   home_marks = landmarks(home, visitor_spurs, recipe.landmarks, edit rng)
   visitor_marks = landmarks(visitor, home_spurs, recipe.landmarks, edit rng)
   (
-    surveyed(home + home_spurs, home_marks, recipe.home_allowance),
-    surveyed(visitor + visitor_spurs, visitor_marks, recipe.visitor_allowance),
+    charted(home + home_spurs, home_marks, recipe.home_allowance),
+    charted(visitor + visitor_spurs, visitor_marks, recipe.visitor_allowance),
   )
 }
 
@@ -115,6 +115,6 @@ fn room_at(tile: Hex, sites: [Hex]) -> Int {
   sites.map(site => site.distance_to(tile)).min() else 0
 }
 
-fn surveyed(land: [Hex], marks: [Landmark], allowance: Size) -> Chart {
+fn charted(land: [Hex], marks: [Landmark], allowance: Size) -> Chart {
   Chart.of(land, marks, allowance) else panic("a realm is grown in one piece")
 }

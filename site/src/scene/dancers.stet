@@ -41,26 +41,26 @@ pub view Dancers(docking: Docking, progress: F64) {
     />
   }
   for i, spot in @spots key i {
-    <g class="dancer" transform="translate({spot.svg()})"><Dancer place={i}/></g>
+    <g class="dancer" transform="translate({spot.svg()})"><Dancer index={i}/></g>
   }
 }
 
 // The first two are the couple, crowned and in white.
-view Dancer(place: Int) {
+view Dancer(index: Int) {
   <g
-    class="figure dress-{place % 6} skin-{place % 5}"
-    class.wed={place < 2}
-    style.animation-delay="{-place * 110}ms"
+    class="figure dress-{index % 6} skin-{index % 5}"
+    class.wed={index < 2}
+    style.animation-delay="{-index * 110}ms"
   >
     <path class="arms" d="M-7 -8 Q-4 -8 0 -11 Q4 -8 7 -8"/>
-    if place % 3 == 1 {
+    if index % 3 == 1 {
       <path class="legs" d="M-1.5 -4 L-2.5 2 M1.5 -4 L2.5 2"/>
       <path class="dress" d="M-2.6 -12 H2.6 L3.8 -3 H-3.8 Z"/>
     } else {
       <path class="dress" d="M-2 -12 H2 Q2.5 -6 6.5 0.5 Q0 3.5 -6.5 0.5 Q-2.5 -6 -2 -12 Z"/>
     }
     <circle class="head" cy="-15" r="3.4"/>
-    if place < 2 {
+    if index < 2 {
       <path class="crown" d="M-3.4 -17 l-0.6 -5 l2.3 2.2 l1.7 -3.2 l1.7 3.2 l2.3 -2.2 l-0.6 5 Z"/>
     } else {
       <path class="hair" d="M-3.6 -14.6 a3.6 3.9 0 0 1 7.2 0 q-3.6 -3 -7.2 0 Z"/>
