@@ -118,6 +118,8 @@ proof fn each_overlap_costs_a_tile(home: Realm, visitor: Realm, pose: Pose, over
   prove every tile in kept { pose.place(tile) returns _ }
   spec places = kept.map(tile => pose.place(tile))
   prove has_no_repeats(places)
+
+  // Wherever purple keeps its tile, green has lost one.
   prove is_within(places, green_lost)
   pigeonhole(places, place => place, green_lost)
   pigeonhole(given, tile => tile, purple_lost)
