@@ -4,8 +4,8 @@ import ./courtship { Courtship }
 import ./docking { Docking }
 import ./hex { Hex, Pose }
 import ./land { has_no_repeats, is_within }
-import ./survey { can_be_shared, is_sharing }
 import ./realm { Realm }
+import ./survey { can_be_shared, is_sharing }
 
 pub type Advice =
   | bring_together
